@@ -1,0 +1,38 @@
+# Notes
+
+## Open questions
+- **Should 1 + i be claimable?** It divides half of the board. By the spec's rules, whoever opens takes it and wins: with perfect play by two on the 11 × 11 square, 15 to 1. If nobody may claim it, that's 5 to 3. The spec's rules are the default, and a host can choose the house rule "1 + i stays wild". The owner may want that as the default.
+- **Do points that touch at a corner connect?** Here they don't. Only the four points at a distance of 1 do.
+- **Who owns 0?** Every prime divides it without end, so here nobody does. Nor does anyone own 1, i, −1 or −i, which have no prime factors.
+- **Does "the most" mean more than half?** Here it means more than any other player. A factor that nobody has claimed counts for nobody.
+- **When does a game end?** Here, when every prime is claimed, or when all but one player have resigned. Players who are level on the best score share the win.
+
+## Rules that always hold
+Who may see and do what:
+- A visitor sees the rules of the game, and nothing else.
+- A member sees other members' names, but never their email addresses. No two have the same name.
+- A private game is seen only by its host and its players. Any member can watch an open one.
+- Only the host seats other people, orders the seats, starts the game or deletes it. A member can take a free seat at an open table, and can leave any table before it starts.
+- Staff and admins look after accounts, and have no special power over games.
+
+The game:
+- A game has two to four players, and nobody has two seats.
+- Once a game has started, its board and its seats never change, and it's never deleted.
+- Players claim only on their own turn, one prime at a time, and only for themselves.
+- A prime and its quarter-turn rotations are claimed together, once. A claim is never taken back.
+- A point's listed factors multiply back to it, allowing for rotation.
+- A point belongs to whoever holds the most of its prime factors, counting repeats.
+- A tied point belongs to nobody and connects nothing.
+- A player's score is the size of their largest connected region.
+- Nobody is made to resign, unless they've kept the others waiting for three days.
+- A finished game never changes.
+
+## Other rules that a player would notice
+- A board is a square or a disc around 0, or the square's upper right quarter. It reaches 4 to 9 steps from 0.
+- Turns go round the seats in order, and nobody can pass. So the first seats may get one more prime than the last.
+- A claim is refused if another was made since the player's screen was drawn, and a start is refused if the seats have changed.
+- A player who resigns is skipped and can't win. Their primes stay theirs.
+- After three days without a move, any other player who's still in the game can resign the one whose turn it is.
+- The host needn't play, and can seat computer players, which move about a second after their turn comes.
+- A member can host 20 unfinished games at once.
+- A finished game has at most one rematch, on the same board, with the first player moved to the last seat. Whoever asks for it is its host.
