@@ -1,0 +1,66 @@
+// Gaussian integers, which are complex numbers whose parts are whole.
+
+pub data Gaussian { re: Int, im: Int }
+
+pub const zero = Gaussian(0, 0)
+pub const one = Gaussian(1, 0)
+
+pub fn Gaussian.new(re: Int, im: Int) -> Gaussian { Gaussian { re, im } }
+
+// The square of its distance from 0.
+pub fn Gaussian.norm(self) -> Int { @re * @re + @im * @im }
+
+pub fn Gaussian.times(self, other: Gaussian) -> Gaussian {
+  Gaussian(@re * other.re - @im * other.im, @re * other.im + @im * other.re)
+}
+
+// Returns none unless `divisor` goes into it exactly.
+pub fn Gaussian.divided_by(self, divisor: Gaussian) -> Gaussian? {
+  claim if result is some(quotient) { divisor.times(quotient) == self }
+
+  norm = divisor.norm()
+  if norm == 0 { return none }
+  scaled = @times(Gaussian(divisor.re, -divisor.im))
+  if scaled.re % norm != 0 or scaled.im % norm != 0 { return none }
+  Gaussian(scaled.re / norm, scaled.im / norm)
+}
+
+// A quarter turn about 0, which is the same as multiplying by i.
+pub fn Gaussian.turned(self) -> Gaussian { Gaussian(-@im, @re) }
+
+// The one of its four rotations that stands for them all. That's in the upper right quarter, which
+// has the positive real axis and not the imaginary one.
+pub fn Gaussian.upright(self) -> Gaussian {
+  claim are_rotations(result, self)
+  claim self == zero or (result.re > 0 and result.im >= 0)
+
+  if @re > 0 and @im >= 0 { return self }
+  if @im < 0 and @re >= 0 { return @turned() }
+  if @re < 0 and @im <= 0 { return @turned().turned() }
+  @turned().turned().turned()
+}
+
+// Whether some number of quarter turns takes one to the other. Only claims and rules use this, so
+// that they don't share a mistake with `upright`.
+pub fn are_rotations(a: Gaussian, b: Gaussian) -> Bool {
+  (a.re == b.re and a.im == b.im)
+    or (a.re == -b.im and a.im == b.re)
+    or (a.re == -b.re and a.im == -b.im)
+    or (a.re == b.im and a.im == -b.re)
+}
+
+pub proof fn rotations_share_one_upright(a: Gaussian, b: Gaussian) {
+  claim are_rotations(a, b) == (a.upright() == b.upright())
+}
+
+// As in "3 − 2i", with a true minus sign.
+pub fn Gaussian.text(self) -> Text {
+  real = if @re < 0 { "−{@re.abs()}" } else { "{@re}" }
+  imaginary = if @im.abs() == 1 { "i" } else { "{@im.abs()}i" }
+  if @im == 0 { return real }
+  if @re == 0 {
+    return if @im < 0 { "−{imaginary}" } else { imaginary }
+  }
+
+  if @im < 0 { "{real} − {imaginary}" } else { "{real} + {imaginary}" }
+}
