@@ -1,0 +1,113 @@
+// The course of a game: whose turn it is, what's been claimed, and who has won.
+import ./board { Board }
+import ./gaussian { Gaussian, are_rotations }
+import ./ownership { Holders, Seat, max_players }
+import ./territory { Territory }
+
+pub const min_players = 2
+
+pub type PlayerCount = Int where min_players <= it <= max_players
+
+// `prime` is upright, and stands for all four of its rotations.
+pub data Claim { seat: Seat, prime: Gaussian }
+
+// `primes` has all that the board offers, whether or not they've been claimed.
+pub data Play {
+  primes: List<Gaussian>,
+  player_count: PlayerCount,
+  claims: List<Claim> = [],
+  resigned: List<Seat> = [],
+}
+
+pub fn Play.new(board: Board, player_count: PlayerCount) -> Play {
+  Play { primes: board.primes(), player_count }
+}
+
+pub fn Play.is_in(self, seat: Int) -> Bool {
+  0 <= seat < @player_count and not @resigned.any(other => other == seat)
+}
+
+// The players who haven't resigned.
+pub fn Play.contenders(self) -> List<Seat> {
+  List.filled_by(@player_count, seat => Seat(seat)).filter(seat => @is_in(seat))
+}
+
+pub fn Play.is_over(self) -> Bool { @turn() is none }
+
+// Returns none once the game is over.
+pub fn Play.turn(self) -> Seat? {
+  claim if result is some(seat) { seat < @player_count and not @resigned.has(seat) }
+
+  // Nobody moves twice in a row.
+  claim if result is some(seat) and @claims.last() is some(latest) { seat != latest.seat }
+
+  // While everyone is still in, turns go round the table from the first seat, until the primes run
+  // out.
+  claim if @resigned.is_empty() {
+    if @claims.size >= @primes.size {
+      result is none
+    } else if @claims.last() is some(latest) {
+      result is some(seat) and seat == (latest.seat + 1) % @player_count
+    } else {
+      result == 0
+    }
+  }
+
+  if @claims.size >= @primes.size { return none }
+  seat = try @next_after(if @claims.last() is some(latest) { latest.seat } else { -1 })
+  if @next_after(seat) == seat { none } else { seat }
+}
+
+// The first player after that seat who hasn't resigned. It may come all the way round.
+fn Play.next_after(self, seat: Int) -> Seat? {
+  for step in 1..=@player_count {
+    next = (seat + step) % @player_count
+    if @is_in(next) { return Seat(next) }
+  }
+
+  none
+}
+
+pub fn Play.holders(self) -> Holders { Map.of(@claims, made => (made.prime, made.seat)) }
+
+pub fn Play.is_taken(self, point: Gaussian) -> Bool {
+  claim result == any made in @claims { are_rotations(made.prime, point) }
+
+  @claims.any(made => made.prime.upright() == point.upright())
+}
+
+pub fn Play.free_primes(self) -> List<Gaussian> { @primes.filter(prime => not @is_taken(prime)) }
+
+pub type Refusal = over | out_of_turn | not_on_offer | taken
+
+// Claims the prime at `point`, which may be any of its rotations.
+pub fn Play.make_claim(edit self, seat: Seat, point: Gaussian) {
+  spec is_fair =
+    old @turn() == seat and (old @primes).has(point.upright()) and not old @is_taken(point)
+  claim succeeds == is_fair
+  claim if fails { identical(self, old self) }
+  claim if succeeds {
+    identical(self, Play { ..old self, claims: @claims })
+      and @claims == old @claims + [Claim { seat, prime: point.upright() }]
+  }
+
+  turn = @turn() else fail Refusal.over
+  if turn != seat { fail Refusal.out_of_turn }
+  if not @primes.has(point.upright()) { fail Refusal.not_on_offer }
+  if @is_taken(point) { fail Refusal.taken }
+  @claims.push(Claim { seat, prime: point.upright() })
+}
+
+// Those who would win if the game ended with this territory. Several share the win if they're
+// level.
+pub fn Play.leaders(self, territory: Territory) -> List<Seat> {
+  claim every seat in result {
+    not @resigned.has(seat)
+      and every rival in @contenders() { territory.score(rival) <= territory.score(seat) }
+  }
+
+  contenders = @contenders()
+  contenders.filter(seat => {
+    contenders.all(rival => territory.score(rival) <= territory.score(seat))
+  })
+}
