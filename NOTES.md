@@ -12,12 +12,12 @@ Who may see and do what:
 - A visitor sees the rules of the game, and nothing else.
 - A member sees other members' names, but never their email addresses. No two have the same name.
 - A private game is seen only by its host and its players. Any member can watch an open one.
-- Only the host seats other people, orders the seats, starts the game or deletes it. A member can take a free seat at an open table, and can leave any table before it starts.
+- Only the host seats other people, orders the seats, opens the table, starts the game or deletes it. A member can take a free seat at an open table, and can leave any table before it starts.
 - Staff and admins look after accounts, and have no special power over games.
 
 The game:
 - A game has two to four players, and nobody has two seats.
-- Once a game has started, its board and its seats never change, and it's never deleted.
+- Once a game has started, its board, its seats and who may watch it never change, and it's never deleted.
 - Players claim only on their own turn, one prime at a time, and only for themselves.
 - A prime and its quarter-turn rotations are claimed together, once. A claim is never taken back.
 - A point's listed factors multiply back to it, allowing for rotation.

@@ -1,14 +1,41 @@
 // Who may see and do what. Queries and mutations get their games from these functions, and don't
 // test the user themselves.
+import calls
 import server/backend { User }
 import server/private_rows { Private }
 import ./game { Game }
+import ./state { State }
 
 // Returns none if the user may not see this game.
 pub fn visible_game(user: User, stored: Private<Game>) -> read Game? {
   from stored
-  claim if result is some(game) { game.host_id == user.id }
+  claim if result is some(game) {
+    game.is_open or game.host_id == user.id or game.players.has(:member(user.id))
+  }
 
   game = try stored.read(private_rows.read_as(stored.owner))
-  if game.host_id == user.id { game } else { none }
+  if game.is_open or is_host(user, game) or is_seated(user, game) { game } else { none }
+}
+
+pub fn is_host(user: User, game: Game) -> Bool { game.host_id == user.id }
+
+pub fn is_seated(user: User, game: Game) -> Bool { game.players.has(:member(user.id)) }
+
+// A stranger can't tell a private game from one that doesn't exist.
+pub fn game(db: State, user: User, id: Str) -> Game {
+  if db.games.get(id) is some(stored) and visible_game(user, stored) is some(found) { return found }
+  fail calls.not_found("That game has been deleted, or you don't have a seat at it.")
+}
+
+// A game that hasn't started.
+pub fn table(db: State, user: User, id: Str) -> Game {
+  found = game(db, user, id)
+  if found.has_started() { fail calls.invalid("That game has already started.") }
+  found
+}
+
+pub fn hosted_table(db: State, user: User, id: Str) -> Game {
+  found = table(db, user, id)
+  if not is_host(user, found) { fail calls.forbidden("Only the host can do that.") }
+  found
 }

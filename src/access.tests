@@ -1,8 +1,8 @@
 import server/access_test { Customer }
 import server/scenarios { anonymous }
 import server/two_worlds
-import ../share/board { Board }
 import ./account { joined, signed_in }
+import ./helpers { small_board }
 import ./main { play }
 import ./people { invited }
 import ./hosting
@@ -15,6 +15,7 @@ test "each route keeps users apart" with scenarios {
   access_test.run(play, set_up_users, [
     :shared("/_calls/account/join"),
     :shared("/_calls/reset/*"),
+    :grants_access("/_calls/hosting/set_open"),
   ])
 }
 
@@ -31,6 +32,8 @@ test "only staff can tell what a member's email address is" with scenarios {
       () => admin.post_call(Server.people.invite("Ann", "ann@example.com", :member)),
       () => admin.post_call(Server.people.invite("Ann", "amy@example.com", :member)),
     )
+
+    _ = bo.send(Server.hosting.create("Bo's game", small_board))
   })
 }
 
@@ -47,7 +50,8 @@ fn set_up_users(name: Str) -> Customer {
   expect signed_out.post("/_calls/sign_out", "").status() == 204
   ((clerk, _), (leaver, leaver_id)) =
     (invited("clerk-{name}", :staff), invited("left-{name}", :staff))
-  _ = user.send(Server.hosting.create("{name}'s game", Board { shape: :square, reach: 4 }))
+  id = user.send(Server.hosting.create("{name}'s game", small_board))
+  user.send(Server.hosting.seat(id, :member(leaver_id)))
   Customer {
     people: [user],
     staff: [copy admin, copy clerk],  // They may see every user's data.

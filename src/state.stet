@@ -6,6 +6,7 @@ import server/saved_state
 import server/store
 import ./game { Game }
 import ./roles { Role }
+import ./rules { Change }
 
 // A form shows the message that follows each `where`.
 pub type UserName = Text
@@ -16,7 +17,18 @@ pub type State {
   pub names: store.Table<Text, UserName> = store.Table(),
 
   // By id. A row's owner is its host, and access.stet says who else may look inside it.
-  pub games: store.Table<Text, Private<Game>> = store.Table(),
+  pub games: Games = store.Table(),
+}
+
+pub type Games = store.Table<Text, Private<Game>, store.InMemory, GameIndexes>
+
+pub data GameIndexes { unfinished_by_host: store.Index<Text> }
+
+pub GameIndexes is store.Indexes<Text, Private<Game>> {
+  fn add_keys(edit self, _id: Text, stored: Private<Game>) {
+    game = stored.read_for_index(@unfinished_by_host)
+    if not game.is_over() { @unfinished_by_host.add(game.host_id) }
+  }
 }
 
 pub fn State.save(edit self, id: Str, take game: Game) {
@@ -55,8 +67,30 @@ pub State is saved_state.Stored {
       only_own_name or tx.role >= Role.staff.rank(),
     )
 
-    is_host = games.all_new_values(before.games, row => row.owner, id => id == tx.user_id)
-    kept_hosts = tx.keeps_rule("nobody sets up a game in someone else's name", is_host)
-    proved require kept_hosts
+    user_id = tx.user_id
+
+    same_host = all_games(before.games, games, user_id, change => change.keeps_its_host())
+    kept_host = tx.keeps_rule("whoever sets up a game hosts it, and its board is fixed", same_host)
+    proved require kept_host
+
+    by_host = all_games(before.games, games, user_id, change => change.is_seated_by_host())
+    kept_seating = tx.keeps_rule("only the host seats others, starts a game or deletes it", by_host)
+    proved require kept_seating
+
+    same_seats = all_games(before.games, games, user_id, change => change.keeps_its_seats())
+    kept_seats = tx.keeps_rule("a game that has started keeps its seats", same_seats)
+    proved require kept_seats
   }
+}
+
+// Whether every game that has changed follows the rule.
+fn all_games(before: Games, after: Games, user_id: Str, rule: fn(Change) -> Bool) -> Bool {
+  after.all_changes(before, (_, old_row, new_row) => {
+    rule(Change { before: opened(old_row), after: opened(new_row), user_id })
+  })
+}
+
+fn opened(row: Private<Game>?) -> Game? {
+  stored = try row
+  stored.read(private_rows.read_as(stored.owner))
 }

@@ -1,26 +1,67 @@
 // These tests break each rule in `State.rules` on purpose. The mutations never do, so nothing else
-// would notice if a rule were weakened or removed. The same works for a rule that you add.
+// would notice if a rule were weakened or removed.
+import ../share/play { Play }
+import ./helpers { small_board }
 
-import ../share/board { Board }
+// Ann hosts this table, and Bo has a seat.
+fn table() -> Game {
+  Game {
+    title: "Friday",
+    host_id: "ann",
+    board: small_board,
+    players: [:member("ann"), :member("bo")],
+    changed_at: Moment.epoch(),
+  }
+}
 
-// Returns whether the rules let `user_id` make this edit.
-fn is_allowed(user_id: Str, role: Int = 0, make_edit: fn(edit State)) -> Bool {
-  before = State {}
-  var after = copy before, tx = saved_state.fake_tx(user_id, Moment.epoch(), role)
-  make_edit(edit after)
+fn started() -> Game { Game { ..table(), play: Play(small_board, 2) } }
+
+fn with_game(game: Game?) -> State {
+  var state = State {}
+  if game is some(saved) { state.save("1", saved) }
+  state
+}
+
+fn passes(user_id: Str, before: State, after: State, role: Int = 0) -> Bool {
+  var tx = saved_state.fake_tx(user_id, Moment.epoch(), role)
   saved_state.run_rules(before, after, edit tx)
-  tx.broken_rule is none  // It's an Error, whose text() is the rule's message, or else its name.
+  tx.broken_rule is none
+}
+
+// Whether the rules let `user_id` turn one game into the other.
+fn is_allowed(user_id: Str, before: Game?, after: Game?) -> Bool {
+  passes(user_id, with_game(before), with_game(after))
 }
 
 test "only staff can set someone else's name" {
-  expect is_allowed("ann", current => current.names.put("ann", "Ann"))
-  expect not is_allowed("bo", current => current.names.put("ann", "Ann"))
-  expect is_allowed("bo", Role.staff.rank(), current => current.names.put("ann", "Ann"))
+  var named = State {}
+  named.names.put("ann", "Ann")
+  expect passes("ann", State {}, named) and not passes("bo", State {}, named)
+  expect passes("bo", State {}, named, role: Role.staff.rank())
 }
 
-test "nobody sets up a game in someone else's name" {
-  board = Board { shape: :square, reach: 4 }
-  anns = Game { title: "Friday", host_id: "ann", board, changed_at: Moment.epoch() }
-  expect is_allowed("ann", current => current.save("1", anns))
-  expect not is_allowed("bo", current => current.save("1", anns))
+test "whoever sets up a game hosts it, and its board is fixed" {
+  expect is_allowed("ann", none, table()) and not is_allowed("bo", none, table())
+  expect not is_allowed("ann", table(), Game { ..table(), host_id: "bo" })
+  var widened = table()
+  widened.board.reach = 9
+  expect not is_allowed("ann", table(), widened)
+}
+
+test "only the host seats others, starts a game or deletes it" {
+  with_cy = Game { ..table(), players: [:member("ann"), :member("bo"), :member("cy")] }
+  for after in [some(with_cy), some(Game { ..table(), is_open: true }), some(started()), none] {
+    expect is_allowed("ann", table(), after) and not is_allowed("bo", table(), after)
+  }
+
+  expect is_allowed("cy", with_cy, table()) and not is_allowed("bo", with_cy, table())
+  expect not is_allowed("cy", table(), with_cy)
+  expect is_allowed("cy", Game { ..table(), is_open: true }, Game { ..with_cy, is_open: true })
+}
+
+test "a game that has started keeps its seats" {
+  swapped = Game { ..started(), players: [:member("bo"), :member("ann")] }
+  for after in [some(swapped), some(Game { ..started(), is_open: true }), some(table()), none] {
+    expect not is_allowed("ann", started(), after)
+  }
 }

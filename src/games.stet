@@ -1,0 +1,50 @@
+// A game as the page sees it. The page works out the territory from this, with the code in share/.
+import server/backend { User }
+import ../share/board { Board }
+import ../share/ownership { Seat }
+import ../share/play { Play }
+import ./access
+import ./account
+import ./game { Game, Player }
+import ./state { State }
+
+pub data NamedPlayer { player: Player, name: Text }
+
+pub data GameView {
+  key id: Text,
+  title: Text,
+  host_name: Text,
+  board: Board,
+  is_open: Bool,
+  players: List<NamedPlayer>,
+  play: Play?,
+  changed_at: Moment,
+  is_mine_to_host: Bool,
+  my_seat: Seat?,
+}
+
+export query one(user: User, db: State, id: Text) -> GameView {
+  view_of(db, user, id, access.game(db, user, id))
+}
+
+pub fn view_of(db: State, user: User, id: Str, game: Game) -> GameView {
+  GameView {
+    id,
+    title: game.title,
+    host_name: account.name_of(db, game.host_id),
+    board: game.board,
+    is_open: game.is_open,
+    players: game.players.map(player => NamedPlayer { player, name: name_of(db, player) }),
+    play: game.play,
+    changed_at: game.changed_at,
+    is_mine_to_host: access.is_host(user, game),
+    my_seat: game.seat_of(user.id),
+  }
+}
+
+fn name_of(db: State, player: Player) -> Text {
+  match player {
+    :member(id) => account.name_of(db, id)
+    :computer(computer) => computer.label
+  }
+}

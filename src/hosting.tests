@@ -1,0 +1,101 @@
+import tasks
+import server/scenarios
+import ./account { joined }
+import ./helpers { names_at, open_table, shown, small_board, start_game }
+import ./main { play }
+import ./people { invited }
+
+with scenarios
+
+test "a host seats people and computers, orders them, and starts the game" {
+  play(() => {
+    (ann, (bo, bo_id)) = (joined("ann"), invited("bo"))
+    id = ann.send(Server.hosting.create("Friday", small_board))
+    expect start_game(ann, id) fails e and e.message == "Seat at least two players."
+
+    for player in [Player.member(bo_id), :computer(:gauss), :member(bo_id), :computer(:fermat)] {
+      ann.send(Server.hosting.seat(id, player))
+    }
+
+    expect ann.send(Server.hosting.seat(id, :computer(:germain))) fails e
+      and e.message == "All four seats are taken."
+    ann.send(Server.hosting.reorder(id, :member(bo_id), none))
+    ann.send(Server.hosting.reorder(id, :computer(:fermat), some(:computer(:gauss))))
+    expect names_at(bo, id) == ["ann", "Fermat", "Gauss", "bo"]
+
+    ann.send(Server.hosting.unseat(id, :computer(:gauss)))
+    start_game(ann, id)
+    expect shown(bo, id).my_seat == 2 and shown(bo, id).play?.player_count == 3
+  })
+}
+
+test "only the host arranges a table, and only until it starts" {
+  play(() => {
+    (ann, bo) = (joined("ann"), joined("bo"))
+    id = open_table(ann, [bo])
+    players = shown(ann, id).players.map(seated => seated.player)
+    arrangements = [
+      Server.hosting.seat(id, :computer(:gauss)),
+      Server.hosting.unseat(id, players[0]),
+      Server.hosting.reorder(id, players[0], none),
+      Server.hosting.start(id, Seen.of(players)),
+      Server.hosting.set_open(id, false),
+      Server.hosting.delete(id),
+    ]
+
+    for call in arrangements {
+      expect bo.send(call) fails e and e.message == "Only the host can do that."
+    }
+
+    start_game(ann, id)
+    for call in arrangements.list() + [Server.hosting.leave(id), Server.hosting.sit_down(id)] {
+      expect ann.send(call) fails e and e.message == "That game has already started."
+    }
+  })
+}
+
+test "a private table is hidden from a stranger, and from a player who has left" {
+  play(() => {
+    (ann, (bo, bo_id)) = (joined("ann"), invited("bo"))
+    id = ann.send(Server.hosting.create("Friday", small_board))
+    expect bo.send(Server.hosting.sit_down(id)) fails e and e.kind is :not_found
+    ann.send(Server.hosting.seat(id, :member(bo_id)))
+    bo.send(Server.hosting.leave(id))
+    expect shown(bo, id) fails e and e.kind is :not_found
+    expect ann.send(Server.hosting.seat(id, :member("nobody"))) fails e and e.kind is :invalid
+  })
+}
+
+test "a game isn't started with someone whom the host hasn't seen" {
+  play(() => {
+    ann = joined("ann")
+    id = open_table(ann, [joined("bo")])
+    seen = Seen.of(shown(ann, id).players.map(seated => seated.player))
+    joined("cy").send(Server.hosting.sit_down(id))
+    expect ann.send(Server.hosting.start(id, seen)) fails e
+      and e.message.starts_with("The seats have changed.")
+  })
+}
+
+test "five people race for three seats, and exactly three get one" {
+  play(() => {
+    simulate(only: [], () => {
+      ann = joined("ann")
+      id = open_table(ann, [])
+      guests = ["bo", "cy", "di", "ed", "flo"].map(name => joined(name))
+      replies = tasks.map_index(guests.size, i => guests[i].post_call(Server.hosting.sit_down(id)))
+      expect replies.count(reply => reply.contains("All four seats are taken.")) == 2
+      expect names_at(ann, id).size == 4
+    })
+  })
+}
+
+test "a member hosts twenty unfinished games at most" {
+  play(() => {
+    ann = joined("ann")
+    ids = List.filled_by(20, _ => open_table(ann, []))
+    expect open_table(ann, []) fails e and e.message.contains("20 unfinished games")
+    ann.send(Server.hosting.delete(ids[0]))
+    _ = open_table(ann, [])
+  })
+}
