@@ -6,6 +6,9 @@ import ./territory { Territory }
 
 pub const min_players = 2
 
+// How long a player may take over a turn, before the others can go on without them.
+pub const patience = 72h
+
 pub type PlayerCount = Int where min_players <= it <= max_players
 
 // `prime` is upright, and stands for all four of its rotations.

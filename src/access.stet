@@ -3,6 +3,7 @@
 import calls
 import server/backend { User }
 import server/private_rows { Private }
+import ../share/ownership { Seat }
 import ./game { Game }
 import ./state { State }
 
@@ -38,4 +39,14 @@ pub fn hosted_table(db: State, user: User, id: Str) -> Game {
   found = table(db, user, id)
   if not is_host(user, found) { fail calls.forbidden("Only the host can do that.") }
   found
+}
+
+// The seat that the user plays from.
+pub fn own_seat(user: User, game: Game) -> Seat {
+  seat = game.seat_of(user.id) else fail calls.forbidden("You aren't playing in this game.")
+  if game.play is some(play) and not play.is_in(seat) {
+    fail calls.forbidden("You've resigned from this game.")
+  }
+
+  seat
 }

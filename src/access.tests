@@ -1,8 +1,9 @@
 import server/access_test { Customer }
-import server/scenarios { anonymous }
+import server/scenarios { TestClient, anonymous }
 import server/two_worlds
+import ../share/computers { Computer }
 import ./account { joined, signed_in }
-import ./helpers { small_board }
+import ./helpers { claim_point, small_board, start_game }
 import ./main { play }
 import ./people { invited }
 import ./hosting
@@ -16,6 +17,7 @@ test "each route keeps users apart" with scenarios {
     :shared("/_calls/account/join"),
     :shared("/_calls/reset/*"),
     :grants_access("/_calls/hosting/set_open"),
+    :untested("/_calls/playing/drop_idle"),  // It takes three days, so playing.tests has it.
   ])
 }
 
@@ -33,7 +35,7 @@ test "only staff can tell what a member's email address is" with scenarios {
       () => admin.post_call(Server.people.invite("Ann", "amy@example.com", :member)),
     )
 
-    _ = bo.send(Server.hosting.create("Bo's game", small_board))
+    play_alone(bo)
   })
 }
 
@@ -51,7 +53,11 @@ fn set_up_users(name: Str) -> Customer {
   ((clerk, _), (leaver, leaver_id)) =
     (invited("clerk-{name}", :staff), invited("left-{name}", :staff))
   id = user.send(Server.hosting.create("{name}'s game", small_board))
-  user.send(Server.hosting.seat(id, :member(leaver_id)))
+  seat_guests(user, id, leaver_id)
+  started = user.send(Server.hosting.create("{name}'s match", small_board))
+  seat_guests(user, started, leaver_id)
+  start_game(user, started)
+  claim_point(user, started, 1, 1)
   Customer {
     people: [user],
     staff: [copy admin, copy clerk],  // They may see every user's data.
@@ -59,4 +65,21 @@ fn set_up_users(name: Str) -> Customer {
     refused: [(signed_out, "/_calls/account/my_name"), (clerk, only_for_admins)],
     leavers: [(leaver, admin.new_call(Server.people.set_disabled(leaver_id, true)))],
   }
+}
+
+fn seat_guests(host: TestClient, id: Str, guest_id: Str) {
+  host.send(Server.hosting.seat(id, :member(guest_id)))
+  for computer in Computer.all {
+    host.send(Server.hosting.seat(id, :computer(computer)))
+    host.send(Server.hosting.reorder(id, :computer(computer), none))
+    host.send(Server.hosting.unseat(id, :computer(computer)))
+  }
+}
+
+// Makes the calls that two_worlds can't make up by itself.
+fn play_alone(member: TestClient) {
+  id = member.send(Server.hosting.create("Practice", small_board))
+  member.send(Server.hosting.seat(id, :computer(:fermat)))
+  start_game(member, id)
+  claim_point(member, id, 1, 1)
 }

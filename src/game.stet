@@ -1,4 +1,5 @@
 // A game as it's saved. It's a table that's being seated until its host starts it.
+import calls
 import ../share/board { Board }
 import ../share/computers { Computer }
 import ../share/ownership { Seat, max_players }
@@ -10,7 +11,8 @@ pub type Title = Text
 // A member goes by their account's id.
 pub type Player = member(Text) | computer(Computer)
 
-// `players` are in the order of their seats, and `play` is none until the game starts.
+// `players` are in the order of their seats, and `play` is none until the game starts. Before
+// that, `turn_began` is when it was set up, and after the last turn, it's when that ended.
 pub data Game {
   title: Title,
   host_id: Text,
@@ -18,7 +20,7 @@ pub data Game {
   is_open: Bool = false,
   players: List<Player>,
   play: Play? = none,
-  changed_at: Moment,
+  turn_began: Moment,
 }
   where players.size <= max_players
     and players.all(player => players.count(other => other == player) == 1)
@@ -27,6 +29,19 @@ pub data Game {
 pub fn Game.has_started(self) -> Bool { @play is not none }
 
 pub fn Game.is_over(self) -> Bool { @play is some(play) and play.is_over() }
+
+// Returns a copy to make a move in, and to give to `advance`.
+pub fn Game.play_in_progress(self) -> Play {
+  play = @play else fail calls.invalid("That game hasn't started yet.")
+  if play.is_over() { fail calls.invalid("That game is over.") }
+  play
+}
+
+// Someone who resigns out of turn doesn't give the player whose turn it is any more time.
+pub fn Game.advance(edit self, take play: Play, now: Moment) {
+  if play.turn() != @play?.turn() { @turn_began = now }
+  @play = play
+}
 
 pub fn Game.is_full(self) -> Bool { @players.size >= max_players }
 

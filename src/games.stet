@@ -18,7 +18,7 @@ pub data GameView {
   is_open: Bool,
   players: List<NamedPlayer>,
   play: Play?,
-  changed_at: Moment,
+  turn_began: Moment,
   is_mine_to_host: Bool,
   my_seat: Seat?,
 }
@@ -36,7 +36,7 @@ pub fn view_of(db: State, user: User, id: Str, game: Game) -> GameView {
     is_open: game.is_open,
     players: game.players.map(player => NamedPlayer { player, name: name_of(db, player) }),
     play: game.play,
-    changed_at: game.changed_at,
+    turn_began: game.turn_began,
     is_mine_to_host: access.is_host(user, game),
     my_seat: game.seat_of(user.id),
   }

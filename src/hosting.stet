@@ -19,7 +19,7 @@ export mutation create(
   board: Board,
 ) -> Text {
   players: List<Player> = [:member(user.id)]
-  add_game(edit db, edit tx, Game { title, host_id: user.id, board, players, changed_at: tx.now })
+  add_game(edit db, edit tx, Game { title, host_id: user.id, board, players, turn_began: tx.now })
 }
 
 fn add_game(edit db: State, edit tx: Tx, take game: Game) -> Text {
@@ -90,8 +90,7 @@ export mutation start(user: User, edit db: State, edit tx: Tx, id: Text, seen: S
   var game = access.hosted_table(db, user, id)
   seen.check_unchanged(game.players, "The seats have changed. Check them, and then start again.")
   count = PlayerCount.of(game.players.size) else fail calls.invalid("Seat at least two players.")
-  game.play = Play(game.board, count)
-  game.changed_at = tx.now
+  game.advance(Play(game.board, count), tx.now)
   db.save(id, game)
 }
 

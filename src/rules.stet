@@ -1,10 +1,13 @@
 // How a saved game may change. `State.rules` asks each of these about every change to a game. They
 // don't use the mutations' helpers, so that one slip can't get into both.
+import ../share/gaussian { are_rotations }
+import ../share/ownership { Seat }
+import ../share/play { Claim }
 import ./game { Game, Player }
 
-// One game before and after a change, and who made that. A game is none before it's set up, and
-// after it's deleted.
-pub data Change { before: Game?, after: Game?, user_id: Text }
+// One game before and after a change, and who made that and when. A game is none before it's set
+// up, and after it's deleted.
+pub data Change { before: Game?, after: Game?, user_id: Text, now: Moment }
 
 pub fn Change.keeps_its_host(self) -> Bool {
   after = @after else return true
@@ -33,3 +36,47 @@ pub fn Change.keeps_its_seats(self) -> Bool {
     and after.play is some(now)
     and now.primes == was.primes
 }
+
+// A change leaves the claims alone, or adds one for the player whose turn it was.
+pub fn Change.claims_in_turn(self) -> Bool {
+  (earlier, claims) = (claims_in(@before), claims_in(@after))
+  if claims == earlier { return true }
+  made = claims.last() else return false
+  claims[..claims.size - 1] == earlier and @was_turn_of(made.seat) and @plays_for(made.seat)
+}
+
+pub fn Change.claims_a_free_prime(self) -> Bool {
+  (earlier, claims) = (claims_in(@before), claims_in(@after))
+  if claims.size <= earlier.size { return true }
+  prime = claims[claims.size - 1].prime
+  @before?.play is some(was)
+    and was.primes.has(prime)
+    and not earlier.any(other => are_rotations(other.prime, prime))
+}
+
+pub fn Change.resigns_fairly(self) -> Bool {
+  (earlier, resigned) = (resigned_in(@before), resigned_in(@after))
+  if resigned == earlier { return true }
+  seat = resigned.last() else return false
+  before = @before else return false
+  is_idle = @was_turn_of(seat) and @now >= before.turn_began + 72h
+  resigned[..resigned.size - 1] == earlier
+    and (@plays_for(seat) or (is_idle and before.players.has(:member(@user_id))))
+}
+
+pub fn Change.leaves_a_finished_game(self) -> Bool {
+  before = @before else return true
+  not before.is_over() or @after == before
+}
+
+fn Change.was_turn_of(self, seat: Seat) -> Bool {
+  @before?.play is some(was) and was.turn() == seat
+}
+
+fn Change.plays_for(self, seat: Seat) -> Bool {
+  @before is some(before) and before.players.get(seat) == Player.member(@user_id)
+}
+
+fn claims_in(game: Game?) -> List<Claim> { game?.play?.claims else [] }
+
+fn resigned_in(game: Game?) -> List<Seat> { game?.play?.resigned else [] }

@@ -67,26 +67,45 @@ pub State is saved_state.Stored {
       only_own_name or tx.role >= Role.staff.rank(),
     )
 
-    user_id = tx.user_id
-
-    same_host = all_games(before.games, games, user_id, change => change.keeps_its_host())
+    same_host = all_games(before.games, games, tx, change => change.keeps_its_host())
     kept_host = tx.keeps_rule("whoever sets up a game hosts it, and its board is fixed", same_host)
     proved require kept_host
 
-    by_host = all_games(before.games, games, user_id, change => change.is_seated_by_host())
+    by_host = all_games(before.games, games, tx, change => change.is_seated_by_host())
     kept_seating = tx.keeps_rule("only the host seats others, starts a game or deletes it", by_host)
     proved require kept_seating
 
-    same_seats = all_games(before.games, games, user_id, change => change.keeps_its_seats())
+    same_seats = all_games(before.games, games, tx, change => change.keeps_its_seats())
     kept_seats = tx.keeps_rule("a game that has started keeps its seats", same_seats)
     proved require kept_seats
+
+    in_turn = all_games(before.games, games, tx, change => change.claims_in_turn())
+    kept_turns = tx.keeps_rule("players claim only on their own turn, and for good", in_turn)
+    proved require kept_turns
+
+    once = all_games(before.games, games, tx, change => change.claims_a_free_prime())
+    kept_once = tx.keeps_rule("a prime and its rotations are claimed once", once)
+    proved require kept_once
+
+    willing = all_games(before.games, games, tx, change => change.resigns_fairly())
+    kept_willing = tx.keeps_rule("only someone who is idle is made to resign", willing)
+    proved require kept_willing
+
+    is_final = all_games(before.games, games, tx, change => change.leaves_a_finished_game())
+    kept_final = tx.keeps_rule("a finished game never changes", is_final)
+    proved require kept_final
   }
 }
 
 // Whether every game that has changed follows the rule.
-fn all_games(before: Games, after: Games, user_id: Str, rule: fn(Change) -> Bool) -> Bool {
+fn all_games(before: Games, after: Games, tx: saved_state.Tx, rule: fn(Change) -> Bool) -> Bool {
   after.all_changes(before, (_, old_row, new_row) => {
-    rule(Change { before: opened(old_row), after: opened(new_row), user_id })
+    rule(Change {
+      before: opened(old_row),
+      after: opened(new_row),
+      user_id: tx.user_id,
+      now: tx.now,
+    })
   })
 }
 

@@ -1,6 +1,8 @@
 // These tests break each rule in `State.rules` on purpose. The mutations never do, so nothing else
 // would notice if a rule were weakened or removed.
-import ../share/play { Play }
+import ../share/gaussian { Gaussian }
+import ../share/ownership { Seat }
+import ../share/play { Claim, Play }
 import ./helpers { small_board }
 
 // Ann hosts this table, and Bo has a seat.
@@ -10,7 +12,7 @@ fn table() -> Game {
     host_id: "ann",
     board: small_board,
     players: [:member("ann"), :member("bo")],
-    changed_at: Moment.epoch(),
+    turn_began: Moment.epoch(),
   }
 }
 
@@ -22,8 +24,8 @@ fn with_game(game: Game?) -> State {
   state
 }
 
-fn passes(user_id: Str, before: State, after: State, role: Int = 0) -> Bool {
-  var tx = saved_state.fake_tx(user_id, Moment.epoch(), role)
+fn passes(user_id: Str, before: State, after: State, role: Int = 0, at: Duration = 0s) -> Bool {
+  var tx = saved_state.fake_tx(user_id, Moment.epoch() + at, role)
   saved_state.run_rules(before, after, edit tx)
   tx.broken_rule is none
 }
@@ -64,4 +66,44 @@ test "a game that has started keeps its seats" {
   for after in [some(swapped), some(Game { ..started(), is_open: true }), some(table()), none] {
     expect not is_allowed("ann", started(), after)
   }
+}
+
+// The started game with these claims, each a seat and the two parts of a point.
+fn with_claims(claims: [(Seat, Int, Int)], resigned: List<Seat> = []) -> Game {
+  made = claims.map(((seat, re, im)) => Claim { seat, prime: Gaussian(re, im) })
+  Game { ..table(), play: Play { ..Play(small_board, 2), claims: made, resigned } }
+}
+
+test "players claim only on their own turn, and for good" {
+  opened = with_claims([(0, 1, 1)])
+  expect is_allowed("ann", started(), opened)
+  expect not is_allowed(each("bo", "cy", ""), started(), opened)
+  expect not is_allowed("bo", started(), with_claims([(1, 1, 1)]))
+  expect not is_allowed("ann", started(), with_claims([(0, 1, 1), (0, 3, 0)]))
+  expect not is_allowed("ann", table(), opened)
+  expect not is_allowed("ann", opened, started())
+  expect not is_allowed("bo", opened, with_claims([(1, 1, 1), (1, 3, 0)]))
+}
+
+test "a prime and its rotations are claimed once" {
+  opened = with_claims([(0, 2, 1)])
+  expect is_allowed("bo", opened, with_claims([(0, 2, 1), (1, 1, 2)]))
+  for (re, im) in [(2, 1), (-1, 2), (2, 0)] {
+    expect not is_allowed("bo", opened, with_claims([(0, 2, 1), (1, re, im)]))
+  }
+}
+
+test "only someone who is idle is made to resign" {
+  (before, without_ann) = (with_game(started()), with_game(with_claims([], resigned: [0])))
+  expect passes("ann", before, without_ann)
+  expect passes("bo", before, without_ann, at: 72h)
+  expect not passes("bo", before, without_ann, at: 71h)
+  expect not passes("cy", before, without_ann, at: 72h)
+  expect not passes("ann", before, with_game(with_claims([], resigned: [1])), at: 72h)
+}
+
+test "a finished game never changes" {
+  finished = with_claims([], resigned: [0])
+  expect not is_allowed("bo", finished, with_claims([], resigned: [0, 1]))
+  expect not is_allowed("ann", finished, Game { ..finished, title: "Never happened" })
 }
