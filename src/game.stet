@@ -43,6 +43,10 @@ pub fn Game.advance(edit self, take play: Play, now: Moment) {
   @play = play
 }
 
+pub fn Game.computer_to_move(self) -> Computer? {
+  if @players.get(try @play?.turn()) is some(:computer(computer)) { computer } else { none }
+}
+
 pub fn Game.is_full(self) -> Bool { @players.size >= max_players }
 
 pub fn Game.seat_of(self, user_id: Str) -> Seat? { Seat.of(try @players.find(:member(user_id))) }

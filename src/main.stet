@@ -13,12 +13,17 @@ import server/http
 import server/private_rows
 import server/saved_state
 import ./access
+import ./computer_turns
 import ./people
 import ./routes
 import ./state { database }
 
 // Only these can look inside a saved game.
-claim never uses private_rows.read_as except [access.visible_game, state.State.rules]
+claim never uses private_rows.read_as except [
+  access.visible_game,
+  computer_turns.take_turn,
+  state.State.rules,
+]
 
 fn main() {
   system.private_file_modes()  // so that this machine's other users can't read what it saves

@@ -3,6 +3,7 @@ import server/backend
 import server/http
 import ./account
 import ./account_mail
+import ./computer_turns
 import ./games
 import ./hosting
 import ./people
@@ -26,6 +27,7 @@ pub fn add(edit router: backend.Router) {
   playing.add_routes(edit router)
   reset.add_routes(edit router)
   backend.add_sign_out(edit router, database)
+  router.background(() => computer_turns.play_when_due())
   router.background(() => account_mail.send_codes(database))
   router.background(() => account_mail.send_links(database))
 }

@@ -42,7 +42,9 @@ pub fn Change.claims_in_turn(self) -> Bool {
   (earlier, claims) = (claims_in(@before), claims_in(@after))
   if claims == earlier { return true }
   made = claims.last() else return false
-  claims[..claims.size - 1] == earlier and @was_turn_of(made.seat) and @plays_for(made.seat)
+  claims[..claims.size - 1] == earlier
+    and @was_turn_of(made.seat)
+    and (@plays_for(made.seat) or @is_computers_move(made.seat))
 }
 
 pub fn Change.claims_a_free_prime(self) -> Bool {
@@ -75,6 +77,11 @@ fn Change.was_turn_of(self, seat: Seat) -> Bool {
 
 fn Change.plays_for(self, seat: Seat) -> Bool {
   @before is some(before) and before.players.get(seat) == Player.member(@user_id)
+}
+
+// A change that the server makes by itself has no user.
+fn Change.is_computers_move(self, seat: Seat) -> Bool {
+  @user_id == "" and @before is some(before) and before.players.get(seat) is some(:computer(_))
 }
 
 fn claims_in(game: Game?) -> List<Claim> { game?.play?.claims else [] }

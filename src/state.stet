@@ -22,12 +22,15 @@ pub type State {
 
 pub type Games = store.Table<Text, Private<Game>, store.InMemory, GameIndexes>
 
-pub data GameIndexes { unfinished_by_host: store.Index<Text> }
+pub data GameIndexes { unfinished_by_host: store.Index<Text>, computer_moves: store.Due }
 
 pub GameIndexes is store.Indexes<Text, Private<Game>> {
   fn add_keys(edit self, _id: Text, stored: Private<Game>) {
     game = stored.read_for_index(@unfinished_by_host)
     if not game.is_over() { @unfinished_by_host.add(game.host_id) }
+
+    // The pause lets people see one move land before the next.
+    if game.computer_to_move() is not none { @computer_moves.add(game.turn_began + 1s) }
   }
 }
 

@@ -3,6 +3,7 @@
 import ../share/gaussian { Gaussian }
 import ../share/ownership { Seat }
 import ../share/play { Claim, Play }
+import ./game { Player }
 import ./helpers { small_board }
 
 // Ann hosts this table, and Bo has a seat.
@@ -83,6 +84,12 @@ test "players claim only on their own turn, and for good" {
   expect not is_allowed("ann", table(), opened)
   expect not is_allowed("ann", opened, started())
   expect not is_allowed("bo", opened, with_claims([(1, 1, 1), (1, 3, 0)]))
+}
+
+test "only the server moves for a computer" {
+  players: List<Player> = [:computer(:gauss), :member("ann")]
+  (before, after) = (Game { ..started(), players }, Game { ..with_claims([(0, 1, 1)]), players })
+  expect is_allowed("", before, after) and not is_allowed("ann", before, after)
 }
 
 test "a prime and its rotations are claimed once" {
