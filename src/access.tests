@@ -3,7 +3,7 @@ import server/scenarios { TestClient, anonymous }
 import server/two_worlds
 import ../share/computers { Computer }
 import ./account { joined, signed_in }
-import ./helpers { claim_point, small_board, start_game }
+import ./helpers { claim_point, claiming, small_board, start_game }
 import ./main { play }
 import ./people { invited }
 import ./hosting
@@ -16,6 +16,8 @@ test "each route keeps users apart" with scenarios {
   access_test.run(play, set_up_users, [
     :shared("/_calls/account/join"),
     :shared("/_calls/reset/*"),
+    :shared_reply("/_calls/lobby/find_members"),  // Members may see each other's names.
+    :shared_reply("/_calls/lobby/open_games"),    // A test below shows that it has no private one.
     :grants_access("/_calls/hosting/set_open"),
     :untested("/_calls/playing/drop_idle"),  // It takes three days, so playing.tests has it.
   ])
@@ -33,6 +35,24 @@ test "only staff can tell what a member's email address is" with scenarios {
       outsiders: [bo, anonymous()],
       () => admin.post_call(Server.people.invite("Ann", "ann@example.com", :member)),
       () => admin.post_call(Server.people.invite("Ann", "amy@example.com", :member)),
+    )
+
+    play_alone(bo)
+  })
+}
+
+test "nobody else can tell what's played in a private game, even an admin" with scenarios {
+  set_time_limit(5m)
+  two_worlds.run(play, worlds => {
+    (ann, bo) = (joined("ann"), joined("bo"))
+    id = ann.send(Server.hosting.create("Secret", small_board))
+    ann.send(Server.hosting.seat(id, :computer(:germain)))
+    start_game(ann, id)
+    _ = worlds.secretly_either(
+      owner: ann,
+      outsiders: [bo, signed_in("admin"), anonymous()],
+      () => ann.post_call(claiming(id, 2, 1, seen: 0)),
+      () => ann.post_call(claiming(id, 3, 0, seen: 0)),
     )
 
     play_alone(bo)

@@ -6,6 +6,7 @@ import ./account_mail
 import ./computer_turns
 import ./games
 import ./hosting
+import ./lobby
 import ./people
 import ./playing
 import ./reset
@@ -23,6 +24,7 @@ pub fn add(edit router: backend.Router) {
   account.add_routes(edit router)
   games.add_routes(edit router)
   hosting.add_routes(edit router)
+  lobby.add_routes(edit router)
   people.add_routes(edit router)
   playing.add_routes(edit router)
   reset.add_routes(edit router)

@@ -1,5 +1,6 @@
 // What the server saves, and the rules that it follows. Rows are held in memory, and each change is
 // synced to a log on disk before the reply is sent.
+import unicode
 import server/members
 import server/private_rows { Private }
 import server/saved_state
@@ -10,24 +11,44 @@ import ./rules { Change }
 
 // A form shows the message that follows each `where`.
 pub type UserName = Text
-  where not it.is_blank() and it.char_count() <= 100, "Enter a name of up to 100 characters."
+  where not it.is_blank() and it.char_count() <= 30, "Enter a name of up to 30 characters."
 
 pub type State {
   // By user id. Show these to others, and not email addresses.
-  pub names: store.Table<Text, UserName> = store.Table(),
+  pub names: store.Table<Text, UserName, store.InMemory, NameIndexes> = store.Table(),
 
   // By id. A row's owner is its host, and access.stet says who else may look inside it.
   pub games: Games = store.Table(),
 }
 
+pub data NameIndexes { name_key: store.Index<Text> }
+
+// Hosts seat people by name, so no two may have the same one.
+pub NameIndexes is store.Indexes<Text, UserName> {
+  fn add_keys(edit self, _id: Text, name: UserName) { @name_key.add_unique(unicode.name_key(name)) }
+}
+
 pub type Games = store.Table<Text, Private<Game>, store.InMemory, GameIndexes>
 
-pub data GameIndexes { unfinished_by_host: store.Index<Text>, computer_moves: store.Due }
+pub data GameIndexes {
+  unfinished_by_host: store.Index<Text>,
+  unfinished_by_member: store.Index<Text>,
+  finished_by_member: store.Index<(Text, Moment)>,
+  open_and_unfinished: store.Index<Moment>,
+  computer_moves: store.Due,
+}
 
 pub GameIndexes is store.Indexes<Text, Private<Game>> {
   fn add_keys(edit self, _id: Text, stored: Private<Game>) {
     game = stored.read_for_index(@unfinished_by_host)
-    if not game.is_over() { @unfinished_by_host.add(game.host_id) }
+    if game.is_over() {
+      for id in game.members() { @finished_by_member.add((id, game.turn_began)) }
+      return
+    }
+
+    @unfinished_by_host.add(game.host_id)
+    for id in game.members() { @unfinished_by_member.add(id) }
+    if game.is_open { @open_and_unfinished.add(game.turn_began) }
 
     // The pause lets people see one move land before the next.
     if game.computer_to_move() is not none { @computer_moves.add(game.turn_began + 1s) }

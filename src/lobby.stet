@@ -1,0 +1,62 @@
+// Finding games, and people to play with.
+import text_search
+import server/backend { Request, User }
+import ./access
+import ./games
+import ./games { GameView, NamedPlayer }
+import ./state { database, State }
+
+const page_size = 12
+const max_suggestions = 8
+
+// The games that the user hosts or plays in, until they're over. The newest is first.
+export query unfinished(user: User, db: State) -> List<GameView> {
+  ids = db.games.all_with_key(it => it.unfinished_by_member, user.id).reversed().keys()
+  ids.map(id => games.view_of(db, user, id, access.game(db, user, id)))
+}
+
+// `next` is what to pass as `before` for the following page, if there is one.
+pub data GamePage { games: List<GameView>, next: Text? }
+
+// The one that ended last is first.
+export query finished(user: User, db: State, before: Text?) -> GamePage {
+  latest_first = db.games.all_by(it => it.finished_by_member).under(user.id).reversed()
+  page = latest_first.page(before else "", page_size, (id, stored) => {
+    games.view_of(db, user, id, try access.visible_game(user, stored))
+  })
+
+  GamePage { games: page.items, next: page.next }
+}
+
+// Other people's open games, with the one that was active last first.
+export query open_games(user: User, db: State) -> List<GameView> {
+  latest_first = db.games.all_by(it => it.open_and_unfinished).reversed()
+  page = latest_first.page("", page_size, (id, stored) => {
+    game = try access.visible_game(user, stored)
+    if access.is_host(user, game) or access.is_seated(user, game) { return none }
+    games.view_of(db, user, id, game)
+  })
+
+  page.items
+}
+
+// The members whom the host could seat at this table, and whose names have `text` in them.
+export query find_members(user: User, request: Request, id: Text, text: Text) -> List<NamedPlayer> {
+  matches = database.read(request, db => {
+    game = access.hosted_table(db, user, id)
+    everyone = db.names.all_by(it => it.name_key).to_list()
+    everyone.filter(((member_id, name)) => {
+      text_search.contains(name, text) and game.seat_of(member_id) is none
+    })
+  })
+
+  var found = List<NamedPlayer>()
+  for (member_id, name) in matches {
+    if found.size == max_suggestions { break }
+    if database.members().get(member_id)?.disabled == false {
+      found.push(NamedPlayer { player: :member(member_id), name })
+    }
+  }
+
+  found
+}

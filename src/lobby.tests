@@ -1,0 +1,59 @@
+import server/scenarios { TestClient, wait }
+import ./account { joined, signed_in }
+import ./helpers { open_table, small_board, started_game }
+import ./main { play }
+import ./people { invited }
+import ./hosting
+import ./playing
+
+with scenarios
+
+fn ids(listed: [GameView]) -> List<Text> { listed.map(game => game.id) }
+
+test "each game is in the right list for each person" {
+  play(() => {
+    (ann, bo, cy) = (joined("ann"), joined("bo"), joined("cy"))
+    private = ann.send(Server.hosting.create("Private", small_board))
+    ann.send(Server.hosting.leave(private))
+    (running, over) = (started_game(ann, [copy bo]), started_game(ann, [copy bo]))
+    bo.send(Server.playing.resign(over))
+
+    expect ids(ann.send(Server.lobby.unfinished())) == [running, private]
+    expect ids(bo.send(Server.lobby.unfinished())) == [running]
+    expect ids(bo.send(Server.lobby.finished(none)).games) == [over]
+    expect bo.send(Server.lobby.open_games()).is_empty()
+    expect ids(cy.send(Server.lobby.open_games())) == [running]
+    expect cy.send(Server.lobby.unfinished()).is_empty()
+    expect cy.send(Server.lobby.finished(none)).games.is_empty()
+  })
+}
+
+test "finished games come in pages, by when they ended" {
+  play(() => {
+    (ann, bo) = (joined("ann"), joined("bo"))
+    begun = List.filled_by(13, _ => started_game(ann, [copy bo]))
+    for id in begun.reversed() {
+      wait(1s)
+      bo.send(Server.playing.resign(id))
+    }
+
+    first = ann.send(Server.lobby.finished(none))
+    second = ann.send(Server.lobby.finished(first.next))
+    expect ids(first.games) + ids(second.games) == begun
+    expect second.games.size == 1 and second.next is none
+  })
+}
+
+fn suggested(host: TestClient, id: Str, text: Str) -> List<Text> {
+  host.send(Server.lobby.find_members(id, text)).map(found => found.name)
+}
+
+test "a host isn't offered someone who is seated, or has been disabled" {
+  play(() => {
+    (ann, _, (_, leaver_id)) = (joined("ann"), joined("Hanna"), invited("annie"))
+    id = open_table(ann, [])
+    expect suggested(ann, id, "ANN") == ["annie", "Hanna"]
+    signed_in("admin").send(Server.people.set_disabled(leaver_id, true))
+    expect suggested(ann, id, "") == ["Admin", "Hanna"]
+  })
+}
