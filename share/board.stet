@@ -28,6 +28,10 @@ pub fn Board.low(self) -> Int {
 // How many rows and columns it has.
 pub fn Board.width(self) -> Int { @reach - @low() + 1 }
 
+// Where a point is drawn, counting from 0 at the top left.
+pub fn Board.column(self, point: Gaussian) -> Int { point.re - @low() }
+pub fn Board.row(self, point: Gaussian) -> Int { @reach - point.im }
+
 pub fn Board.has(self, point: Gaussian) -> Bool {
   if not (@low() <= point.re <= @reach and @low() <= point.im <= @reach) { return false }
 

@@ -2,9 +2,11 @@
 // import that file here.
 import calls { CallError }
 import site
-import ./layout { Layout }
+import ./layout { VisitorForm }
 import ./account_screen
+import ./game_screen
 import ./home_screen
+import ./new_game_screen
 import ./people_screen
 import ./reset_screens
 import ./sign_in { SignInForm }
@@ -14,7 +16,7 @@ const config = site.Config {}
 
 // This takes a screen's place if there's no such address, or if a query that the screen awaits is
 // refused.
-view ErrorPage(error: CallError) at else in Layout {
+view ErrorPage(error: CallError) at else in VisitorForm {
   // If a session has just ended, the layout is already offering a sign-in.
   if error.kind is :signed_out and not Server.session_ended {
     <SignInForm/>

@@ -1,12 +1,11 @@
 // The first screen that a member sees.
-import ../../src/account
-import ./layout { Layout }
+import ./layout { Shell }
 
-view HomeScreen() at "/" in Layout {
-  live name = await Server.account.my_name()
-
-  <header>
-    <h1><a href="/account">{@name}</a></h1>
-    <button on.click={Server.sign_out("/")}>"Sign out"</button>
-  </header>
+view HomeScreen() at "/" in Shell {
+  <main class="flow">
+    <header>
+      <h1>"Your games"</h1>
+      <a class="button primary" href="/new">"Host a game"</a>
+    </header>
+  </main>
 }

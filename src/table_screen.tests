@@ -1,0 +1,93 @@
+// Choosing a board and seating players, through the page.
+import test_tabs { css }
+import server/scenarios { becomes_true, wait }
+import ./account { joined }
+import ./helpers { names_at, open_table, start_game }
+import ./main { play }
+import ./lobby
+
+with scenarios, test_tabs
+
+test "the preview follows the host's choices, and the table gets that board" {
+  play(() => {
+    tab = joined("ann").open_tab("/new")
+    tab.click("Square")
+    tab.type("Size", "4")
+    expect tab.texts(css("figcaption")) == ["9 × 9 square with 81 points and 8 primes to claim."]
+    tab.click("Quarter")
+    tab.click("1 + i stays wild")
+    tab.type("Name of the game", " ")
+    tab.click("Set up the table")
+    expect tab.is_visible("Give the game a name of up to 60 characters.")
+
+    tab.type("Name of the game", "Lunch")
+    tab.click("Set up the table")
+    expect tab.texts(css("h1")) == ["Lunch"] and tab.is_disabled("Start the game")
+    expect tab.texts(css("figcaption"))
+      == ["5 × 5 quarter with 25 points and 7 primes to claim. 1 + i stays wild."]
+  })
+}
+
+test "a host seats a member and two computers, reorders them, and unseats one" {
+  play(() => {
+    (ann, bo) = (joined("ann"), joined("bo"))
+    id = open_table(ann, [])
+    tab = ann.open_tab("/games/{id}")
+    tab.type("Seat a member", "b")
+    tab.press("enter")
+    tab.click("Seat Gauss")
+    tab.click("Seat Fermat")
+    expect tab.texts(css(".seat strong")) == ["ann", "bo", "Gauss", "Fermat"]
+    expect not tab.is_visible("Seat Germain")
+
+    tab.drag(css(".seat strong", text: "Fermat"), css(".seat strong", text: "ann"))
+    wait(1s)
+    tab.click("Unseat Gauss")
+    expect names_at(bo, id) == ["Fermat", "ann", "bo"]
+    expect tab.texts(css(".seat strong")) == ["Fermat", "ann", "bo"]
+  })
+}
+
+test "a friend follows an open table's link, takes a seat, and leaves" {
+  play(() => {
+    host = joined("ann").open_tab("/new")
+    host.click("Set up the table")
+    guest = joined("bo").open_tab(host.address())
+    expect guest.is_visible("That game has been deleted, or you don't have a seat at it.")
+
+    host.click("Open table")
+    host.click("Copy its link")
+    expect host.copied() is some(link)
+      and link.starts_with("http")
+      and link.ends_with(host.address())
+    guest.reload()
+    guest.click("Take a seat")
+    expect becomes_true(2s, () => host.texts(css(".seat strong")) == ["ann", "bo"])
+    expect not guest.is_visible("Start the game") and not guest.is_visible("Unseat ann")
+    guest.click("Leave the table")
+    expect guest.address() == "/"
+    expect becomes_true(2s, () => host.texts(css(".seat strong")) == ["ann"])
+  })
+}
+
+test "a guest whose request for a seat arrives after the start is told so" {
+  play(() => {
+    ann = joined("ann")
+    id = open_table(ann, [joined("bo")])
+    tab = joined("cy").open_tab("/games/{id}")
+    tab.set_network(:late_request(2s))
+    tab.click("Take a seat")
+    start_game(ann, id)
+    expect becomes_true(10s, () => tab.is_visible("That game has already started."))
+  })
+}
+
+test "a host deletes a table, once they've confirmed it" {
+  play(() => {
+    ann = joined("ann")
+    tab = ann.open_tab("/games/{open_table(ann, [])}")
+    tab.click("Delete table")
+    tab.click("Delete")
+    expect tab.address() == "/" and ann.send(Server.lobby.unfinished()).is_empty()
+  })
+}
