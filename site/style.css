@@ -8,17 +8,19 @@
   --radius: 10px;
   --land: light-dark(#ebe6dc, #2b2926);
   --land-ink: light-dark(#6b6457, #aaa294);
+  --hatching: repeating-linear-gradient(135deg, transparent 0 4px, light-dark(#b9b1a1, #5d574d) 4px 5.5px);
 }
 
 /* Each seat has a mark as well as a color, for people who can't tell the colors apart. */
 .seat-0 { --seat: light-dark(#c8402a, #f0765c); --mark: "●" }
 .seat-1 { --seat: light-dark(#1670b8, #55aaf0); --mark: "▲" }
-.seat-2 { --seat: light-dark(#9a6c00, #e6b83c); --mark: "■" }
+.seat-2 { --seat: light-dark(#d99a00, #e6b83c); --mark: "■" }
 .seat-3 { --seat: light-dark(#1f7f5c, #4cc79a); --mark: "◆" }
 .seat-0, .seat-1, .seat-2, .seat-3 {
-  --seat-tint: color-mix(in oklab, var(--seat) 30%, var(--background));
+  --seat-tint: color-mix(in oklab, var(--seat) 36%, var(--background));
   --on-seat: light-dark(#fff, #1a1816);
 }
+.seat-2 { --on-seat: #1a1816 }
 
 .token {
   display: inline-grid;

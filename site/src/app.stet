@@ -9,6 +9,7 @@ import ./home_screen
 import ./new_game_screen
 import ./people_screen
 import ./reset_screens
+import ./rules_screen
 import ./sign_in { SignInForm }
 
 // The page's settings, which an ordinary app leaves as they are.

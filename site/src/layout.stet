@@ -42,6 +42,7 @@ pub view Shell(children: view()) in Layout {
           <Icon name={icons.plus}/>
           "New game"
         </a>
+        <a href="/rules"><Icon name={icons.book_open}/>"How to play"</a>
       </nav>
       <div class="row">
         <a class="me" href="/account" aria-label="Your account">

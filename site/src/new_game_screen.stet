@@ -26,6 +26,7 @@ view NewGameScreen() at "/new" in Shell {
       <p>"You'll seat the players next."</p>
     </hgroup>
     <div class="beside-map">
+      // allow(unchecked-edit): the name is only a suggestion, for a game that's new.
       <form on.submit={await create(form)}>
         <Field label="Name of the game" name="title" value="{@name}'s game" required/>
         <fieldset>

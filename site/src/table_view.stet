@@ -147,6 +147,7 @@ view HostControls(game: GameView) {
     <button
       class="primary"
       disabled={@players.size < min_players}
+      // allow(unchecked-edit): the host is watching the seats fill up.
       on.click={await Server.hosting.start(game.id, Seen.of(@players))}
     >
       "Start the game"

@@ -1,0 +1,82 @@
+// How to play, beside a game that's half over. Visitors can read it too.
+import ../../share/board { Board }
+import ../../share/gaussian { Gaussian }
+import ../../share/ownership { Holders }
+import ./board_view { BoardView }
+import ./explanation { Explanation }
+import ./layout { Brand, Layout }
+import ./legend { Legend }
+import ./position { Position }
+
+fn example() -> Position {
+  var holders = Holders()
+  for turn, (re, im) in [(1, 1), (2, 1), (3, 0), (1, 2), (3, 2), (4, 1)] {
+    holders[Gaussian(re, im)] = turn % 2
+  }
+
+  Position(Board { shape: :square, reach: 4 }, ["Ada", "Blaise"], holders)
+}
+
+view RulesScreen() at "/rules" in Layout {
+  live position = example()
+  var chosen: Gaussian? = Gaussian(4, 2)
+
+  <title>"How to play"</title>
+  <div class="shell">
+    <header>
+      <Brand/>
+      <div class="row end"><a class="button primary small" href="/">"Play"</a></div>
+    </header>
+    <main class="flow">
+      <div class="beside-map">
+        <Rules on.show={@chosen = value}/>
+        <div class="stack">
+          <div class="example">
+            <BoardView position={@position} chosen={edit @chosen}/>
+            <Legend/>
+          </div>
+          if @chosen is some(point) {
+            <div class="card">
+              <Explanation position={@position} point={point} on.choose={@chosen = value}/>
+            </div>
+          }
+        </div>
+      </div>
+    </main>
+  </div>
+}
+
+// `on.show` is given a point that illustrates a rule.
+view Rules(on.show: Gaussian) {
+  <div class="stack">
+    <h1>"How to play"</h1>
+    <p>
+      "Each square is a Gaussian integer, such as 3 + 2i, which is three steps right of 0 and two steps up. They multiply by the rule i × i = −1, and they break into primes of their own. Even 2 isn't prime here, since it's (1 + i) × (1 − i)."
+    </p>
+    <ol>
+      <Rule title="Take turns claiming primes." point={Gaussian(-1, 2)} on.show={on.show(value)}>
+        "They're the circles. Multiplying by i turns the board a quarter turn, so a prime comes with its three rotations."
+      </Rule>
+      <Rule title="Win their multiples." point={Gaussian(4, 2)} on.show={on.show(value)}>
+        "Every other point belongs to whoever holds the most of its prime factors, counting repeats. It can change hands as the game goes on."
+      </Rule>
+      <Rule title="Ties go to nobody." point={Gaussian(3, 1)} on.show={on.show(value)}>
+        "A tied point connects nothing, so a tie can cut a rival's land in two."
+      </Rule>
+      <Rule title="Build the largest region." point={Gaussian(3, 3)} on.show={on.show(value)}>
+        "Your score is the size of your largest group of points that are joined by their sides. When every prime is claimed, the best score wins."
+      </Rule>
+    </ol>
+    <p class="muted">
+      "Ada and Blaise are six claims into this game. Choose any point to see whose it is, and why."
+    </p>
+  </div>
+}
+
+view Rule(title: Str, point: Gaussian, children: view(), on.show: Gaussian) {
+  <li>
+    <strong>{title}</strong>
+    <p>children()</p>
+    <button class="link" on.click={on.show(point)}>"Look at {point.text()}"</button>
+  </li>
+}

@@ -1,0 +1,90 @@
+// What the board and its explanations show. The answers were worked out by hand, for the game on
+// the page of rules. Ada holds 1 + i, 3 and 3 + 2i there, and Blaise has 2 + i, 1 + 2i and 4 + i.
+import test_tabs { BrowserTab, css, open_tab }
+import server/scenarios
+import ./main { play }
+
+with scenarios, test_tabs
+
+pub fn cell(re: Int, im: Int) -> Text { css("#point_{re}_{im}") }
+
+// Draws the upper right quarter from the classes that color it. A, B and so on are the seats, and
+// are capitals in a largest region. = is a tie, o is a free prime, and a dot is any other point.
+pub fn picture(tab: BrowserTab) -> List<Text> {
+  List.filled_by(5, row => List.filled_by(5, re => letter(tab, re, 4 - row)).join(""))
+}
+
+fn letter(tab: BrowserTab, re: Int, im: Int) -> Text {
+  classes = (tab.attribute(cell(re, im), "class") else "").words().list().map(word => Text(word))
+  for seat, name in ["a", "b", "c", "d"] {
+    if classes.has("seat-{seat}") {
+      return if classes.has("largest") { name.upper_ascii() } else { name }
+    }
+  }
+
+  if classes.has("tied") { "=" } else if classes.has("free") { "o" } else { "." }
+}
+
+pub fn explanation(tab: BrowserTab) -> List<Text> { tab.texts(css(".equation, .explanation p")) }
+
+test "a visitor sees each point in its owner's color" {
+  play(() => {
+    tab = open_tab("/rules")
+    expect picture(tab) == ["aoaba", "a=oab", "abaaa", ".ab=b", "..aaa"]
+    expect tab.count(css(".cell")) == 81 and tab.count(css(".cell.largest.seat-0")) == 4
+    expect tab.name_of(cell(-1, 2)) == "−1 + 2i, prime: Blaise's"
+    expect tab.name_of(cell(3, 1)) == "3 + i: tied"
+  })
+}
+
+test "a point that's won by a repeated factor is explained" {
+  play(() => {
+    tab = open_tab("/rules")
+    expect explanation(tab) == [
+      "4 + 2i = −i × (1 + i) × (1 + i) × (2 + i)",
+      "It belongs to Ada, who holds 2 of its 3 factors. Nobody else holds as many.",
+      "It's in a region of 4, and they have none larger.",
+    ]
+    expect tab.texts(css(".factor small")) == ["Ada", "Ada", "Blaise"]
+    expect tab.count(css(".cell.related")) == 8
+  })
+}
+
+test "each other kind of point is explained" {
+  play(() => {
+    tab = open_tab("/rules")
+    tab.click("Look at 3 + i")
+    expect explanation(tab) == [
+      "3 + i = −i × (1 + i) × (1 + 2i)",
+      "Ada and Blaise hold 1 each. It's tied, so it belongs to nobody and connects nothing.",
+    ]
+
+    tab.click(cell(0, -3))
+    expect explanation(tab) == [
+      "−3i = −i × 3",
+      "This is a prime, and Ada has claimed it.",
+      "It divides 8 points on this board, counting itself.",
+      "It's in a region of 3, and their largest has 4.",
+    ]
+    expect tab.count(css(".cell.related")) == 8
+
+    for (re, im, equation, verdict) in [
+      (0, 0, "0", "Every prime divides 0 without end, so it belongs to nobody."),
+      (0, 1, "i", "This is a unit. It has no prime factors, so it belongs to nobody."),
+      (2, 3, "2 + 3i", "This is a prime, and it's still free."),
+      (3, 4, "3 + 4i = (2 + i) × (2 + i)", "It belongs to Blaise, who holds all of its factors."),
+    ] {
+      tab.click(cell(re, im))
+      expect explanation(tab)[..2] == [equation, verdict]
+    }
+  })
+}
+
+test "the arrow keys move round the board, and stop at its edge" {
+  play(() => {
+    tab = open_tab("/rules")
+    tab.click(cell(3, 0))
+    for key in ["right", "right", "up", "up", "down", "left", "left"] { tab.press(key) }
+    expect tab.is_focused(cell(2, 1)) and explanation(tab)[0] == "2 + i"
+  })
+}
