@@ -1,0 +1,10 @@
+.scores { display: grid; gap: 0.3rem; margin: 0; padding: 0 }
+li { display: flex; align-items: center; gap: 0.7rem; margin: 0; padding: 0.3rem 0.75rem; border: 1.5px solid transparent; border-radius: var(--radius); background: color-mix(in oklab, var(--seat) 9%, var(--background)) }
+li[aria-current=true] { border-color: var(--seat) }
+.resigned .token, .resigned .score { opacity: 0.45 }
+.player { display: grid; flex: 1; min-width: 0; line-height: 1.3 }
+.player strong { overflow: hidden; text-overflow: ellipsis; white-space: nowrap }
+.player small { color: var(--muted-foreground) }
+.crown { display: flex; font-size: 1.2rem }
+.score { font-family: var(--font-heading); font-size: 1.6rem; font-weight: 700; white-space: nowrap }
+.later { color: var(--primary-text) }

@@ -1,0 +1,43 @@
+// Each player's score, and what a claim that's being considered would do to it.
+import icons { Icon }
+import ../../share/ownership { Seat }
+import ../../share/play { Play }
+import ./position { Position }
+
+pub view Scoreboard(play: Play, position: Position, preview: Position?, my_seat: Seat?) {
+  live winners = if play.is_over() { play.leaders(position.territory) } else { [] }
+
+  <ul class="scores" aria-label="Scores">
+    for seat in position.seats() {
+      score = position.territory.score(seat)
+      <li
+        class="seat-{seat}"
+        class.resigned={not play.is_in(seat)}
+        aria-current={play.turn() == seat}
+      >
+        <span class="token"></span>
+        <div class="player">
+          <strong>
+            {position.names[seat]} if seat == my_seat { " (you)" }
+          </strong>
+          <small>{holdings(play, position, seat)}</small>
+        </div>
+        if @winners.has(seat) {
+          <span class="crown" role="img" aria-label="Winner"><Icon name={icons.crown}/></span>
+        }
+        <span class="score number" title="The size of their largest region">
+          "{score}"
+          if preview?.territory.score(seat) is some(later) and later != score {
+            <span class="later">" → {later}"</span>
+          }
+        </span>
+      </li>
+    }
+  </ul>
+}
+
+fn holdings(play: Play, position: Position, seat: Seat) -> Text {
+  primes = play.claims.count(made => made.seat == seat).with_noun("prime", "primes")
+  points = position.territory.area(seat).with_noun("point", "points")
+  if play.is_in(seat) { "{primes}, {points} in all" } else { "Resigned with {primes}" }
+}

@@ -1,0 +1,126 @@
+// Playing through the page. The boards and scores were worked out by hand.
+import test_tabs { BrowserTab, css }
+import server/scenarios { becomes_true, kill, start, wait }
+import ../share/board { Board }
+import ./account { joined }
+import ./board_screen { cell, explanation, picture }
+import ./helpers { claim_count, claim_point, small_board, started_game }
+import ./main { play }
+
+with scenarios, test_tabs
+
+pub fn scores(tab: BrowserTab) -> List<Text> { tab.texts(css(".score")) }
+
+pub fn comes_to_say(tab: BrowserTab, headline: Str) -> Bool {
+  becomes_true(5s, () => tab.texts(css(".headline")) == [headline])
+}
+
+fn claim_by_page(tab: BrowserTab, prime: Str) {
+  expect comes_to_say(tab, "Your turn")
+  wait(1s)
+  tab.click("Choose {prime}")
+  tab.click("Claim {prime}")
+}
+
+test "two people play a whole game, and a third watches" {
+  play(() => {
+    (ann, bo) = (joined("ann"), joined("bo"))
+    address: Text = "/games/{started_game(ann, [copy bo])}"
+    (tabs, watcher) =
+      ([ann.open_tab(address), bo.open_tab(address)], joined("cy").open_tab(address))
+    expect comes_to_say(tabs[1], "ann's turn") and scores(watcher) == ["0", "0"]
+
+    for turn, prime in ["1 + i", "2 + i", "3", "1 + 2i", "3 + 2i", "4 + i", "1 + 4i", "2 + 3i"] {
+      claim_by_page(tabs[turn % 2], prime)
+    }
+
+    expect comes_to_say(tabs[0], "You won with a region of 5")
+    expect comes_to_say(watcher, "ann won with a region of 5")
+    expect picture(tabs[1]) == ["AAABa", "A=bab", "Abaaa", ".ab=b", "..aaa"]
+    expect scores(watcher) == ["5", "1"]
+    expect watcher.texts(css(".player small"))
+      == ["4 primes, 14 points in all", "4 primes, 6 points in all"]
+    expect watcher.count(css(".seat-0 > .crown")) == 1 and watcher.count(css(".crown")) == 1
+  })
+}
+
+test "a preview shows what a prime would win and tie, and claims nothing" {
+  play(() => {
+    (ann, bo) = (joined("ann"), joined("bo"))
+    id = started_game(ann, [copy bo])
+    claim_point(ann, id, 1, 1)
+    tab = bo.open_tab("/games/{id}")
+    tab.click(cell(2, 1))
+
+    // It wins 2 + i and 3 + 4i, and ties 1 + 3i, but Ann's two factors keep 4 + 2i.
+    expect tab.count(css(".gained.seat-1")) == 2 and tab.count(css("#point_3_4 .gained")) == 1
+    expect tab.count(css(".levelled")) == 1 and tab.count(css("#point_1_3 .levelled")) == 1
+    expect scores(tab) == ["1", "0 → 1"] and claim_count(bo, id) == 1
+    expect tab.is_visible("7 primes left") and not tab.is_visible("Choose 1 + i")
+    tab.press("escape")
+    expect scores(tab) == ["1", "0"] and tab.count(css(".change")) == 0
+  })
+}
+
+test "Claim is only offered for a free prime, to the player whose turn it is" {
+  play(() => {
+    (ann, bo) = (joined("ann"), joined("bo"))
+    address: Text =
+      "/games/{started_game(ann, [copy bo], Board { ..small_board, has_wild_prime: true })}"
+    for tab in [bo.open_tab(address), joined("cy").open_tab(address)] {
+      tab.click("Choose 3")
+      expect not tab.is_visible("Claim 3")
+    }
+
+    tab = ann.open_tab(address)
+    tab.click(cell(1, 1))
+    expect explanation(tab)[1] == "This prime stays wild in this game. Nobody can claim it."
+    expect tab.count(css(".inspector .primary")) == 0
+    tab.click(cell(2, 2))
+    expect explanation(tab)[1] == "Nobody holds any of its factors, so it belongs to nobody."
+    expect tab.count(css(".inspector .primary")) == 0
+    tab.click(cell(0, 3))
+    tab.click("Claim 3i")
+    expect picture(tab) == [".o...", "A.oa.", ".o.o.", "..o.o", "...a."]
+  })
+}
+
+test "a claim is made once, whatever the network does" {
+  play(() => {
+    ann = joined("ann")
+    id = started_game(ann, [joined("bo")])
+    tab = ann.open_tab("/games/{id}")
+    tab.click("Choose 3")
+    tab.set_network(each(:lost_request(1), :lost_reply(1), :repeat(5s)))
+    tab.click("Claim 3")
+    wait(45s)
+    expect claim_count(ann, id) == 1 and comes_to_say(tab, "bo's turn")
+    expect not tab.is_visible("It isn't your turn.")
+  })
+}
+
+test "a claim that's overtaken by one from the player's other device is refused" {
+  play(() => {
+    ann = joined("ann")
+    id = started_game(ann, [joined("bo")])
+    tab = ann.open_tab("/games/{id}")
+    tab.click("Choose 3")
+    tab.set_network(:late_request(2s))
+    tab.click("Claim 3")
+    claim_point(ann, id, 1, 1)
+    expect becomes_true(10s, () => tab.is_visible("It isn't your turn."))
+    expect claim_count(ann, id) == 1
+  })
+}
+
+test "a screen follows the game again after the server restarts" {
+  play(() => {
+    (ann, bo) = (joined("ann"), joined("bo"))
+    id = started_game(ann, [copy bo])
+    tab = bo.open_tab("/games/{id}")
+    kill()
+    start([])
+    claim_point(ann, id, 1, 1)
+    expect becomes_true(30s, () => tab.title() == "Your turn · Friday")
+  })
+}
