@@ -41,11 +41,6 @@
 .logo > * { fill: var(--seat) }
 .me { display: flex; align-items: center; gap: 0.5rem; color: inherit; text-decoration: none }
 
-/* Primes to choose from. */
-.chips { display: flex; flex-wrap: wrap; gap: 0.3rem; margin-top: 0.5rem }
-.chips > .chip { width: auto; min-width: 2.75rem; padding: 0.2rem 0.6rem; border: 1px solid var(--land-ink); border-radius: 1rem; background: var(--card); text-align: center }
-.chips > .chip:hover, .chips > .chip[aria-pressed=true] { box-shadow: 0 0 0 1.5px var(--foreground) }
-
 /* A map or a picture, beside what goes with it. */
 .beside-map { display: grid; gap: 2.5rem; align-items: start }
 @media (min-width: 52rem) { .beside-map { grid-template-columns: minmax(0, 1fr) minmax(0, 1fr) } }

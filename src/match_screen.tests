@@ -124,3 +124,68 @@ test "a screen follows the game again after the server restarts" {
     expect becomes_true(30s, () => tab.title() == "Your turn · Friday")
   })
 }
+
+test "a player looks back at an earlier board, and can't claim from there" {
+  play(() => {
+    (ann, bo) = (joined("ann"), joined("bo"))
+    id = started_game(ann, [copy bo])
+    claim_point(ann, id, 1, 1)
+    claim_point(bo, id, 2, 1)
+    claim_point(ann, id, 3, 2)
+    tab = bo.open_tab("/games/{id}")
+    expect tab.texts(css(".history button")) == ["1 + i", "2 + i", "3 + 2i"]
+    expect scores(tab) == ["5", "1"] and tab.count(css("#point_3_2.latest")) == 1
+
+    tab.click("Claim 1: ann took 1 + i")
+    expect tab.is_visible("This is the board after claim 1 of 3.") and scores(tab) == ["1", "0"]
+    expect picture(tab) == ["Aoa.a", "oaoa.", "aoaoa", ".aoao", "..aoa"]
+    tab.click(cell(3, 0))
+    expect not tab.is_visible("Claim 3")
+    tab.click("Back to now")
+
+    // The preview is back too. Taking 3 would tie 3 + 3i, which is in Ann's region.
+    expect tab.is_visible("Claim 3") and scores(tab) == ["5 → 4", "1"]
+  })
+}
+
+test "a player who is ahead resigns, and loses" {
+  play(() => {
+    (ann, bo) = (joined("ann"), joined("bo"))
+    id = started_game(ann, [copy bo])
+    claim_point(ann, id, 1, 1)
+    tab = ann.open_tab("/games/{id}")
+    tab.click("Resign")
+    tab.click("Give up")
+    expect comes_to_say(tab, "bo won by resignation") and not tab.is_visible("Resign")
+    expect tab.is_visible("Resigned with 1 prime") and tab.count(css(".seat-1 > .crown")) == 1
+  })
+}
+
+test "players who end level share the win" {
+  play(() => {
+    players = [joined("ann"), joined("bo"), joined("cy")]
+    id = started_game(players[0], players[1..], Board { ..small_board, has_wild_prime: true })
+
+    // Ann has 3 + 2i beside 4 + 2i, and Bo has 2 + 3i under 2 + 4i. Cy's points are all apart.
+    for turn, (re, im) in [(2, 1), (1, 2), (3, 0), (3, 2), (2, 3), (4, 1), (1, 4)] {
+      claim_point(players[turn % 3], id, re, im)
+    }
+
+    tab = players[2].open_tab("/games/{id}")
+    expect scores(tab) == ["2", "2", "1"] and comes_to_say(tab, "ann and bo share the win")
+  })
+}
+
+test "after three days, a player is offered to go on without the one who is idle" {
+  play(() => {
+    (ann, bo, cy) = (joined("ann"), joined("bo"), joined("cy"))
+    address: Text = "/games/{started_game(ann, [copy bo, cy])}"
+    wait(71h + 58m)
+    tab = bo.open_tab(address)
+    expect not tab.is_visible("Go on without ann")
+    wait(4m)
+    expect not ann.open_tab(address).is_visible("Go on without ann")
+    tab.click("Go on without ann")
+    expect comes_to_say(tab, "Your turn") and tab.is_visible("Resigned with 0 primes")
+  })
+}

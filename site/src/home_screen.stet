@@ -1,11 +1,53 @@
-// The first screen that a member sees.
+// The first screen that a member sees, with their games and the ones that they could join.
+import ../../src/lobby
+import ./game_card { GameCards }
 import ./layout { Shell }
+import ./status
 
-view HomeScreen() at "/" in Shell {
+// `before` picks a page of finished games.
+view HomeScreen(before: Text? = none) at "/" in Shell {
+  live unfinished = await Server.lobby.unfinished()
+  live open_games = await Server.lobby.open_games()
+  live finished = await Server.lobby.finished(before)
+  live waiting = @unfinished.count(game => status.is_my_turn(game))
+
+  if @waiting > 0 {
+    <title>"({@waiting}) Your turn · Land of Complex Primes"</title>
+  }
   <main class="flow">
     <header>
       <h1>"Your games"</h1>
       <a class="button primary" href="/new">"Host a game"</a>
     </header>
+    if @unfinished.is_empty() {
+      <p class="muted">
+        "You have no games going. Host one for your friends, or first see "
+        <a href="/rules">"how it's played"</a>
+        "."
+      </p>
+    } else {
+      <GameCards
+        id="unfinished"
+        games={@unfinished.sorted_by(game => not status.is_my_turn(game))}
+      />
+    }
+    if not @open_games.is_empty() {
+      <section>
+        <h2>"Open games " <small class="muted">"Take a seat, or watch."</small></h2>
+        <GameCards id="open" games={@open_games}/>
+      </section>
+    }
+    if not @finished.games.is_empty() {
+      <section>
+        <h2>"Finished"</h2>
+        <GameCards id="finished" games={@finished.games}/>
+        <nav class="row" aria-label="Pages of finished games">
+          if before is not none { <a href="/">"Latest games"</a> }
+          if @finished.next is some(next) {
+            <a href="/?before={next}" class="end">"Older games"</a>
+          }
+        </nav>
+      </section>
+    }
   </main>
 }

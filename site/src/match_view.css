@@ -1,9 +1,13 @@
 .match { display: grid; gap: 1rem; width: 100%; max-width: 75rem; margin-inline: auto; padding: 1rem 0.75rem 2rem }
-.summary, .details { display: grid; gap: 1rem; align-content: start; min-width: 0 }
+.summary, .details { display: grid; gap: 0.85rem; align-content: start; min-width: 0 }
 h1 { font-size: 1.4rem; overflow-wrap: anywhere }
 .headline { color: var(--foreground); font-size: 1.05rem; overflow-wrap: anywhere }
 .headline.mine { color: var(--primary-text); font-weight: 700 }
-.inspector { --gap: 0.75rem; padding: 1rem }
+.summary hgroup { display: flex; flex-wrap: wrap; align-items: baseline; justify-content: space-between; gap: 0 1rem }
+.details > :global(*) { min-width: 0 }
+.inspector { position: relative; padding: 1rem }
+.inspector > p { margin: 0 }
+.inspector > .primary { position: absolute; inset-block-start: 0.75rem; inset-inline-end: 0.75rem }
 
 /* The board is as large as it can be while all of it is in the window. */
 @media (min-width: 52rem) {

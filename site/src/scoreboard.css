@@ -8,3 +8,10 @@ li[aria-current=true] { border-color: var(--seat) }
 .crown { display: flex; font-size: 1.2rem }
 .score { font-family: var(--font-heading); font-size: 1.6rem; font-weight: 700; white-space: nowrap }
 .later { color: var(--primary-text) }
+
+@media (max-width: 52rem) {
+  .scores { grid-template-columns: repeat(auto-fit, minmax(9.5rem, 1fr)) }
+  li { gap: 0.4rem; padding: 0.1rem 0.5rem }
+  li:not(.resigned) small { display: none }
+  .score { font-size: 1.2rem }
+}
