@@ -15,12 +15,14 @@ pub fn visible_game(user: User, stored: Private<Game>) -> read Game? {
   }
 
   game = try stored.read(private_rows.read_as(stored.owner))
-  if game.is_open or is_host(user, game) or is_seated(user, game) { game } else { none }
+  if game.is_open or takes_part(user, game) { game } else { none }
 }
 
 pub fn is_host(user: User, game: Game) -> Bool { game.host_id == user.id }
 
-pub fn is_seated(user: User, game: Game) -> Bool { game.players.has(:member(user.id)) }
+pub fn takes_part(user: User, game: Game) -> Bool {
+  is_host(user, game) or game.players.has(:member(user.id))
+}
 
 // A stranger can't tell a private game from one that doesn't exist.
 pub fn game(db: State, user: User, id: Str) -> Game {
@@ -49,4 +51,21 @@ pub fn own_seat(user: User, game: Game) -> Seat {
   }
 
   seat
+}
+
+// A finished game that the user hosted or played in.
+pub fn game_for_rematch(db: State, user: User, id: Str) -> Game {
+  found = game(db, user, id)
+  if not takes_part(user, found) {
+    fail calls.forbidden("Only its players can ask for a rematch.")
+  }
+
+  if not found.is_over() { fail calls.invalid("That game isn't over yet.") }
+  found
+}
+
+// The id of this game's rematch, if it has one that the user may see.
+pub fn rematch_id(db: State, user: User, id: Str) -> Text? {
+  (rematch, stored) = try db.games.find(it => it.rematch_of, id)
+  if visible_game(user, stored) is none { none } else { rematch }
 }

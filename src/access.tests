@@ -7,6 +7,7 @@ import ./helpers { claim_point, claiming, small_board, start_game }
 import ./main { play }
 import ./people { invited }
 import ./hosting
+import ./playing
 
 // This fails if a user can see or change what's another's, or use what's only for staff. It finds
 // each export by itself, so keep it when you replace the example. If the app is meant to share
@@ -78,6 +79,8 @@ fn set_up_users(name: Str) -> Customer {
   seat_guests(user, started, leaver_id)
   start_game(user, started)
   claim_point(user, started, 1, 1)
+  finished = user.send(Server.hosting.practice(:fermat))
+  user.send(Server.playing.resign(finished))
   Customer {
     people: [user],
     staff: [copy admin, copy clerk],  // They may see every user's data.
@@ -100,6 +103,10 @@ fn seat_guests(host: TestClient, id: Str, guest_id: Str) {
 fn play_alone(member: TestClient) {
   id = member.send(Server.hosting.create("Practice", small_board))
   member.send(Server.hosting.seat(id, :computer(:fermat)))
+  member.send(Server.hosting.reorder(id, :computer(:fermat), none))
+  member.send(Server.hosting.unseat(id, :computer(:gauss)))
   start_game(member, id)
   claim_point(member, id, 1, 1)
+  member.send(Server.playing.resign(id))
+  _ = member.send(Server.hosting.rematch(id))
 }

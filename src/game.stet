@@ -21,6 +21,7 @@ pub data Game {
   players: List<Player>,
   play: Play? = none,
   turn_began: Moment,
+  rematch_of: Text? = none,
 }
   where players.size <= max_players
     and players.all(player => players.count(other => other == player) == 1)

@@ -21,6 +21,7 @@ pub data GameView {
   turn_began: Moment,
   is_mine_to_host: Bool,
   my_seat: Seat?,
+  rematch_id: Text?,
 }
 
 export query one(user: User, db: State, id: Text) -> GameView {
@@ -39,12 +40,13 @@ pub fn view_of(db: State, user: User, id: Str, game: Game) -> GameView {
     turn_began: game.turn_began,
     is_mine_to_host: access.is_host(user, game),
     my_seat: game.seat_of(user.id),
+    rematch_id: access.rematch_id(db, user, id),
   }
 }
 
 fn name_of(db: State, player: Player) -> Text {
   match player {
-    :member(id) => account.name_of(db, id)
+    :member(id) => db.names.get(id) else "A former member"  // Their invitation was withdrawn.
     :computer(computer) => computer.label
   }
 }

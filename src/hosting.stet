@@ -3,6 +3,7 @@ import calls { Seen }
 import server/backend { Tx, User }
 import server/private_rows { Private }
 import ../share/board { Board }
+import ../share/computers { Computer }
 import ../share/play { Play, PlayerCount }
 import ./access
 import ./game { Game, Player, Title }
@@ -20,6 +21,43 @@ export mutation create(
 ) -> Text {
   players: List<Player> = [:member(user.id)]
   add_game(edit db, edit tx, Game { title, host_id: user.id, board, players, turn_began: tx.now })
+}
+
+// Starts a game against a computer at once, in which the user opens. Returns its id.
+export mutation practice(user: User, edit db: State, edit tx: Tx, computer: Computer) -> Text {
+  board = Board { shape: :square, reach: 5, has_wild_prime: true }
+  game = Game {
+    title: Title.of("Practice with {computer.label}") else panic("that's short enough"),
+    host_id: user.id,
+    board,
+    players: [:member(user.id), :computer(computer)],
+    play: Play(board, 2),
+    turn_began: tx.now,
+  }
+
+  add_game(edit db, edit tx, game)
+}
+
+// Sets up a table like a finished game's, where the next player opens, and returns its id. If two
+// players both ask, they get the same one.
+export mutation rematch(user: User, edit db: State, edit tx: Tx, id: Text) -> Text {
+  earlier = access.game_for_rematch(db, user, id)
+  if access.rematch_id(db, user, id) is some(existing) { return existing }
+  if db.games.count_by(it => it.rematch_of, id) > 0 {
+    fail calls.invalid("There's already a rematch, and you don't have a seat at it.")
+  }
+
+  players = earlier.players[1..].list() + earlier.players[..1].list()
+  game = Game {
+    ..earlier,
+    host_id: user.id,
+    players,
+    play: none,
+    turn_began: tx.now,
+    rematch_of: id,
+  }
+
+  add_game(edit db, edit tx, game)
 }
 
 fn add_game(edit db: State, edit tx: Tx, take game: Game) -> Text {

@@ -1,9 +1,10 @@
 import tasks
 import server/scenarios
 import ./account { joined }
-import ./helpers { names_at, open_table, shown, small_board, start_game }
+import ./helpers { names_at, open_table, shown, small_board, start_game, started_game }
 import ./main { play }
 import ./people { invited }
+import ./playing
 
 with scenarios
 
@@ -97,5 +98,39 @@ test "a member hosts twenty unfinished games at most" {
     expect open_table(ann, []) fails e and e.message.contains("20 unfinished games")
     ann.send(Server.hosting.delete(ids[0]))
     _ = open_table(ann, [])
+  })
+}
+
+test "two players who ask for a rematch at once get the same table, where the next one opens" {
+  play(() => {
+    simulate(only: [], () => {
+      players = [joined("ann"), joined("bo"), joined("cy")]
+      id = started_game(players[0], players[1..])
+      for player in players[..2] { player.send(Server.playing.resign(id)) }
+      ids = tasks.map_index(2, i => players[i + 1].send(Server.hosting.rematch(id)))
+      expect ids[0] == ids[1] and shown(players[0], id).rematch_id == ids[0]
+      expect names_at(players[0], ids[0]) == ["bo", "cy", "ann"]
+      expect shown(players[0], ids[0]).play is none
+    })
+  })
+}
+
+test "a rematch is only for a finished game's own players" {
+  play(() => {
+    (ann, bo, cy) = (joined("ann"), joined("bo"), joined("cy"))
+    id = started_game(ann, [copy bo])
+    asking = Server.hosting.rematch(id)
+    expect ann.send(asking) fails e and e.message == "That game isn't over yet."
+    ann.send(Server.playing.resign(id))
+    expect cy.send(asking) fails e and e.message == "Only its players can ask for a rematch."
+
+    // Once the rematch is private, neither a watcher nor a player who has left is shown it.
+    again = bo.send(asking)
+    bo.send(Server.hosting.set_open(again, false))
+    ann.send(Server.hosting.leave(again))
+    expect shown(cy, id).rematch_id is none and shown(ann, id).rematch_id is none
+    expect ann.send(asking) fails e and e.message.starts_with("There's already a rematch")
+    bo.send(Server.hosting.delete(again))
+    expect ann.send(asking) != again
   })
 }

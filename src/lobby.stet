@@ -33,7 +33,7 @@ export query open_games(user: User, db: State) -> List<GameView> {
   latest_first = db.games.all_by(it => it.open_and_unfinished).reversed()
   page = latest_first.page("", page_size, (id, stored) => {
     game = try access.visible_game(user, stored)
-    if access.is_host(user, game) or access.is_seated(user, game) { return none }
+    if access.takes_part(user, game) { return none }
     games.view_of(db, user, id, game)
   })
 

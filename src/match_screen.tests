@@ -189,3 +189,21 @@ test "after three days, a player is offered to go on without the one who is idle
     expect comes_to_say(tab, "Your turn") and tab.is_visible("Resigned with 0 primes")
   })
 }
+
+test "a member practices with a computer, and then plays it again" {
+  play(() => {
+    tab = joined("ann").open_tab("/")
+    tab.click("Play Gauss")
+    for _ in 0..6 {
+      expect comes_to_say(tab, "Your turn")
+      claim_by_page(tab, tab.texts(css(".chip:not(.claimed)"))[0])
+    }
+
+    expect tab.count(css(".history button")) == 11
+    wait(1s)
+    tab.click("Play again")
+    expect tab.texts(css(".seat strong")) == ["Gauss", "ann"]
+    tab.click("Start the game")
+    expect comes_to_say(tab, "Your turn") and tab.is_visible("10 primes left")
+  })
+}

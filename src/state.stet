@@ -35,12 +35,14 @@ pub data GameIndexes {
   unfinished_by_member: store.Index<Text>,
   finished_by_member: store.Index<(Text, Moment)>,
   open_and_unfinished: store.Index<Moment>,
+  rematch_of: store.Index<Text>,
   computer_moves: store.Due,
 }
 
 pub GameIndexes is store.Indexes<Text, Private<Game>> {
   fn add_keys(edit self, _id: Text, stored: Private<Game>) {
     game = stored.read_for_index(@unfinished_by_host)
+    if game.rematch_of is some(earlier_id) { @rematch_of.add_unique(earlier_id) }
     if game.is_over() {
       for id in game.members() { @finished_by_member.add((id, game.turn_began)) }
       return

@@ -1,4 +1,8 @@
 // The first screen that a member sees, with their games and the ones that they could join.
+import icons { Icon }
+import router
+import ../../share/computers { Computer }
+import ../../src/hosting
 import ../../src/lobby
 import ./game_card { GameCards }
 import ./layout { Shell }
@@ -31,6 +35,7 @@ view HomeScreen(before: Text? = none) at "/" in Shell {
         games={@unfinished.sorted_by(game => not status.is_my_turn(game))}
       />
     }
+    <Practice/>
     if not @open_games.is_empty() {
       <section>
         <h2>"Open games " <small class="muted">"Take a seat, or watch."</small></h2>
@@ -50,4 +55,34 @@ view HomeScreen(before: Text? = none) at "/" in Shell {
       </section>
     }
   </main>
+}
+
+view Practice() {
+  fn start(computer: Computer) {
+    id = await Server.hosting.practice(computer)
+    router.push("/games/{id}")
+  }
+
+  <section>
+    <h2>
+      "Practice "
+      <small class="muted">"A quick game with a computer, in which 1 + i stays wild."</small>
+    </h2>
+    <div class="columns">
+      for computer in Computer.all {
+        <button
+          class="plain card opponent"
+          aria-label="Play {computer.label}"
+          on.click={await start(computer)}
+        >
+          <span class="row">
+            <Icon name={icons.bot}/>
+            <strong>{computer.label}</strong>
+            <span class="badge end">{computer.level}</span>
+          </span>
+          <small class="muted">{computer.style}</small>
+        </button>
+      }
+    </div>
+  </section>
 }

@@ -1,9 +1,11 @@
 // What a player can do about a game, apart from claiming.
+import router
 import widgets/dialog
 import widgets/relative_time { RelativeTime }
 import ../../share/ownership { Seat }
 import ../../share/play { Play, patience }
 import ../../src/games { GameView }
+import ../../src/hosting
 import ../../src/playing
 
 pub view MatchActions(game: GameView, play: Play) {
@@ -35,6 +37,20 @@ pub view MatchActions(game: GameView, play: Play) {
       <button class="ghost small end" on.click={await resign()}>"Resign"</button>
     }
   </div>
+}
+
+// For a game that's over.
+pub view Rematch(game: GameView) {
+  fn ask() {
+    id = await Server.hosting.rematch(game.id)
+    router.push("/games/{id}")
+  }
+
+  if game.rematch_id is some(id) {
+    <a class="button primary" href="/games/{id}">"Go to the rematch"</a>
+  } else if game.is_mine_to_host or game.my_seat is not none {
+    <button class="primary" on.click={await ask()}>"Play again"</button>
+  }
 }
 
 // Appears once the player in `seat` has run out of time.

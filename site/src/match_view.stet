@@ -7,7 +7,7 @@ import ../../src/playing
 import ./board_view { BoardView }
 import ./explanation { Explanation }
 import ./legend { Legend }
-import ./match_actions { MatchActions }
+import ./match_actions { MatchActions, Rematch }
 import ./position { Position }
 import ./primes_lists { FreePrimes, History }
 import ./scoreboard { Scoreboard }
@@ -40,7 +40,9 @@ pub view MatchView(game: GameView, play: Play) {
       <Legend/>
     </div>
     <div class="details" tabindex="-1">
-      if not play.is_over() {
+      if play.is_over() {
+        <Rematch game={game}/>
+      } else {
         <FreePrimes play={play} chosen={@chosen} on.choose={(@chosen, @replayed) = (value, none)}/>
       }
       <Inspector

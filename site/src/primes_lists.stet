@@ -25,7 +25,7 @@ pub view FreePrimes(play: Play, chosen: Gaussian?, on.choose: Gaussian) {
 // `replayed` is how many of the claims the board shows, or none for all that there are by now.
 pub view History(play: Play, names: [Text], edit replayed: Int?) {
   <section>
-    <h2>"Claims so far " <small class="muted">"Choose one to look back."</small></h2>
+    <h2>"Claims " <small class="muted">"Choose one to look back."</small></h2>
     <div class="chips history">
       for i, made in play.claims key i {
         number = i + 1
