@@ -1,7 +1,7 @@
 // Choosing a board and seating players, through the page.
-import test_tabs { css }
+import test_tabs { css, open_tab }
 import server/scenarios { becomes_true, wait }
-import ./account { joined }
+import ./account { join_by_form, joined }
 import ./helpers { names_at, open_table, start_game }
 import ./main { play }
 import ./lobby
@@ -67,6 +67,16 @@ test "a friend follows an open table's link, takes a seat, and leaves" {
     guest.click("Leave the table")
     expect guest.address() == "/"
     expect becomes_true(2s, () => host.texts(css(".seat strong")) == ["ann"])
+  })
+}
+
+test "a visitor who follows a table's link joins, and lands at that table" {
+  play(() => {
+    tab = open_tab("/games/{open_table(joined("ann"), [])}")
+    expect tab.is_visible("See how it's played.") and not tab.is_visible("Friday")
+    join_by_form(tab, "bo")
+    tab.click("Take a seat")
+    expect tab.texts(css(".seat strong")) == ["ann", "bo"]
   })
 }
 
