@@ -41,7 +41,7 @@ test "a point that's won by a repeated factor is explained" {
   play(() => {
     tab = open_tab("/rules")
     expect explanation(tab) == [
-      "4 + 2i = −i × (1 + i) × (1 + i) × (2 + i)",
+      "4 + 2i = −i × (1 + i)² × (2 + i)",
       "It belongs to Ada, who holds 2 of its 3 factors. Nobody else holds as many.",
       "It's in a region of 4, and they have none larger.",
     ]
@@ -71,8 +71,9 @@ test "each other kind of point is explained" {
     for (re, im, equation, verdict) in [
       (0, 0, "0", "Every prime divides 0 without end, so it belongs to nobody."),
       (0, 1, "i", "This is a unit. It has no prime factors, so it belongs to nobody."),
+      (-4, -4, "−4 − 4i = (1 + i)⁵", "It belongs to Ada, who holds all of its factors."),
       (2, 3, "2 + 3i", "This is a prime, and it's still free."),
-      (3, 4, "3 + 4i = (2 + i) × (2 + i)", "It belongs to Blaise, who holds all of its factors."),
+      (3, 4, "3 + 4i = (2 + i)²", "It belongs to Blaise, who holds all of its factors."),
     ] {
       tab.click(cell(re, im))
       expect explanation(tab)[..2] == [equation, verdict]

@@ -46,7 +46,7 @@
 @container (max-width: 30rem) {
   .board.crowded .prime .number > span { display: none }
   .board.crowded .prime .number { inset: 20% }
-  .origin, .unit { font-size: calc(var(--cell) * 0.5) }
+  .crowded .origin, .crowded .unit { font-size: calc(var(--cell) * 0.5) }
 }
 
 .change { position: absolute; inset: 0; border-radius: inherit }

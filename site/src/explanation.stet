@@ -43,13 +43,24 @@ view Factor(position: Position, prime: Gaussian, ...button) {
   </button>
 }
 
-// As in "6 = −i × (1 + i) × (1 + i) × 3", or just the number if it's its own only factor.
+// As in "6 = −i × (1 + i)² × 3", or just the number if it's its own only factor.
 fn equation(point: Gaussian) -> Text {
   found = factoring.factors_of(point) else return point.text()
-  var terms =
-    found.primes.map(prime => if prime.im == 0 { prime.text() } else { "({prime.text()})" })
-  if found.unit != gaussian.one { terms.insert(0, found.unit.text()) }
-  if terms.size < 2 { point.text() } else { "{point.text()} = {terms.join(" × ")}" }
+  if point.norm() == 1 or found.primes == [point] { return point.text() }
+  var terms: List<Text> = if found.unit == gaussian.one { [] } else { [found.unit.text()] }
+  for prime in Set.of(found.primes) {
+    terms.push(power(prime, found.primes.count(other => other == prime)))
+  }
+
+  "{point.text()} = {terms.join(" × ")}"
+}
+
+const superscripts: [Str] = ["⁰", "¹", "²", "³", "⁴", "⁵", "⁶", "⁷", "⁸", "⁹"]
+
+// No point on a board has a prime more than seven times, as 8 + 8i has 1 + i.
+fn power(prime: Gaussian, exponent: Int) -> Text {
+  base = if prime.im == 0 { prime.text() } else { "({prime.text()})" }
+  if exponent == 1 { base } else { "{base}{superscripts[exponent]}" }
 }
 
 fn verdict(position: Position, point: Gaussian) -> Text {

@@ -14,5 +14,5 @@ h1 { font-size: 1.4rem; overflow-wrap: anywhere }
   .match { grid-template: "map summary" auto "map details" 1fr / minmax(0, 1fr) 23rem; column-gap: 2.5rem; padding: 1.25rem 2rem }
   .summary { grid-area: summary }
   .details { grid-area: details }
-  .map { position: sticky; top: 4.5rem; grid-area: map; place-self: start center; width: min(100%, max(30rem, 100dvh - 8rem)) }
+  .map { position: sticky; top: 4.5rem; grid-area: map; place-self: start center; width: min(100%, max(31rem, 100dvh - 8rem)) }
 }

@@ -21,6 +21,12 @@ view RulesScreen() at "/rules" in Layout {
   live position = example()
   var chosen: Gaussian? = Gaussian(4, 2)
 
+  // On a phone, the board is below the rules.
+  fn show(point: Gaussian) {
+    @chosen = point
+    Window.scroll_into_view("example")
+  }
+
   <title>"How to play"</title>
   <div class="shell">
     <header>
@@ -29,10 +35,10 @@ view RulesScreen() at "/rules" in Layout {
     </header>
     <main class="flow">
       <div class="beside-map">
-        <Rules on.show={@chosen = value}/>
-        <div class="stack">
+        <Rules on.show={show(value)}/>
+        <div id="example" class="stack">
           <div class="example">
-            <BoardView position={@position} chosen={edit @chosen}/>
+            <BoardView position={@position} chosen={edit @chosen} latest={Gaussian(4, 1)}/>
             <Legend/>
           </div>
           if @chosen is some(point) {
@@ -63,10 +69,13 @@ view Rules(on.show: Gaussian) {
       <Rule title="Ties go to nobody." point={Gaussian(3, 1)} on.show={on.show(value)}>
         "A tied point connects nothing, so a tie can cut a rival's land in two."
       </Rule>
-      <Rule title="Build the largest region." point={Gaussian(3, 3)} on.show={on.show(value)}>
+      <Rule title="Build the largest region." point={Gaussian(-3, 3)} on.show={on.show(value)}>
         "Your score is the size of your largest group of points that are joined by their sides. When every prime is claimed, the best score wins."
       </Rule>
     </ol>
+    <p>
+      "A host can rule that 1 + i stays wild. Nobody can claim it then, which makes for a closer game."
+    </p>
     <p class="muted">
       "Ada and Blaise are six claims into this game. Choose any point to see whose it is, and why."
     </p>
