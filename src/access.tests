@@ -1,4 +1,5 @@
 import server/access_test { Customer }
+import server/request_search
 import server/scenarios { TestClient, anonymous }
 import server/two_worlds
 import ../share/computers { Computer }
@@ -60,6 +61,12 @@ test "nobody else can tell what's played in a private game, even an admin" with 
   })
 }
 
+// This sends generated requests, and fails if one gets a 500 in place of a refusal.
+test "no request breaks a rule" (seed: request_search.Seed) with scenarios {
+  set_time_limit(5m)
+  request_search.run(play, seed, set_up_users)
+}
+
 // List what a lower role may use after `except`, so that a route that's added later is refused too.
 const only_for_admins = """
   /_calls/people/* except /_calls/people/list /_calls/people/invite /_calls/people/withdraw
@@ -79,6 +86,7 @@ fn set_up_users(name: Str) -> Customer {
   seat_guests(user, started, leaver_id)
   start_game(user, started)
   claim_point(user, started, 1, 1)
+  user.send(Server.hosting.delete(user.send(Server.hosting.create("Mistake", small_board))))
   finished = user.send(Server.hosting.practice(:fermat))
   user.send(Server.playing.resign(finished))
   Customer {

@@ -105,6 +105,11 @@ view HostControls(game: GameView) {
   live players = game.players.map(seated => seated.player)
   live is_open = Server.hosting.set_open.pending_for(game.id)?.is_open else game.is_open
 
+  fn start() {
+    // allow(unchecked-edit): the host is watching the seats fill up.
+    await Server.hosting.start(game.id, Seen.of(@players))
+  }
+
   fn delete() {
     if await dialog.confirm("Delete this table?", accept: "Delete", is_destructive: true) {
       await Server.hosting.delete(game.id)
@@ -144,12 +149,7 @@ view HostControls(game: GameView) {
     </small>
   </div>
   <div class="row">
-    <button
-      class="primary"
-      disabled={@players.size < min_players}
-      // allow(unchecked-edit): the host is watching the seats fill up.
-      on.click={await Server.hosting.start(game.id, Seen.of(@players))}
-    >
+    <button class="primary" disabled={@players.size < min_players} on.click={await start()}>
       "Start the game"
     </button>
     <button class="ghost end" on.click={await delete()}>"Delete table"</button>
