@@ -104,10 +104,15 @@ pub fn Play.make_claim(edit self, seat: Seat, point: Gaussian) {
 // Those who would win if the game ended with this territory. Several share the win if they're
 // level.
 pub fn Play.leaders(self, territory: Territory) -> List<Seat> {
-  claim every seat in result {
-    not @resigned.has(seat)
-      and every rival in @contenders() { territory.score(rival) <= territory.score(seat) }
+  claim every seat in 0..max_players {
+    result.has(seat)
+      == (@is_in(seat) and every rival in 0..max_players {
+        if @is_in(rival) { territory.score(rival) <= territory.score(seat) }
+      })
   }
+
+  // Resigning is never a way to win.
+  claim every seat in result { not @resigned.has(seat) }
 
   contenders = @contenders()
   contenders.filter(seat => {

@@ -7,7 +7,7 @@ pub type Owners = Map<Gaussian, Seat>
 
 // The four points that are one step away. Points that only touch at a corner don't connect.
 pub fn neighbors(point: Gaussian) -> [Gaussian; 4] {
-  claim every other in result { are_adjacent(point, other) }
+  claim every other: Gaussian { result.has(other) == are_adjacent(point, other) }
 
   Gaussian { re, im } = point
   [Gaussian(re + 1, im), Gaussian(re, im + 1), Gaussian(re - 1, im), Gaussian(re, im - 1)]
