@@ -37,6 +37,21 @@ test "a visitor sees each point in its owner's color" {
   })
 }
 
+test "points are drawn with the real part across and the imaginary part up, by their axes" {
+  play(() => {
+    tab = open_tab("/rules")
+    (origin, point) = (tab.bounding_box(cell(0, 0)), tab.bounding_box(cell(3, 1)))
+    step = tab.bounding_box(cell(1, 0)).x - origin.x
+    expect step > 0.0 and ((point.x - origin.x) / step).round() == 3.0
+    expect ((origin.y - point.y) / step).round() == 1.0
+
+    across = tab.bounding_box(css(".axis.real", text: "3"))
+    up = tab.bounding_box(css(".axis.imaginary", text: "i"))
+    expect point.x < across.x + across.width / 2.0 < point.x + point.width
+    expect point.y < up.y + up.height / 2.0 < point.y + point.height
+  })
+}
+
 test "a point that's won by a repeated factor is explained" {
   play(() => {
     tab = open_tab("/rules")

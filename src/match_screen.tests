@@ -62,6 +62,21 @@ test "a preview shows what a prime would win and tie, and claims nothing" {
   })
 }
 
+test "a tie between repeated factors is explained" {
+  play(() => {
+    (ann, bo) = (joined("ann"), joined("bo"))
+    id = started_game(ann, [copy bo], Board { shape: :quarter, reach: 8 })
+    claim_point(ann, id, 1, 1)
+    claim_point(bo, id, 2, 1)
+    tab = bo.open_tab("/games/{id}")
+    tab.click(cell(6, 8))
+    expect explanation(tab) == [
+      "6 + 8i = −i × (1 + i)² × (2 + i)²",
+      "ann and bo hold 2 each. It's tied, so it belongs to nobody and connects nothing.",
+    ]
+  })
+}
+
 test "Claim is only offered for a free prime, to the player whose turn it is" {
   play(() => {
     (ann, bo) = (joined("ann"), joined("bo"))
@@ -134,6 +149,8 @@ test "a player looks back at an earlier board, and can't claim from there" {
     claim_point(ann, id, 3, 2)
     tab = bo.open_tab("/games/{id}")
     expect tab.texts(css(".history button")) == ["1 + i", "2 + i", "3 + 2i"]
+    expect tab.texts(css(".history .seat-1")) == ["2 + i"]
+    expect tab.texts(css(".scores [aria-current=true] strong")) == ["bo (you)"]
     expect scores(tab) == ["5", "1"] and tab.count(css("#point_3_2.latest")) == 1
 
     tab.click("Claim 1: ann took 1 + i")
@@ -184,7 +201,10 @@ test "after three days, a player is offered to go on without the one who is idle
     tab = bo.open_tab(address)
     expect not tab.is_visible("Go on without ann")
     wait(4m)
-    expect not ann.open_tab(address).is_visible("Go on without ann")
+    for other in [copy ann, joined("di")] {
+      expect not other.open_tab(address).is_visible("Go on without ann")
+    }
+
     tab.click("Go on without ann")
     expect comes_to_say(tab, "Your turn") and tab.is_visible("Resigned with 0 primes")
   })

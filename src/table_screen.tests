@@ -25,6 +25,10 @@ test "the preview follows the host's choices, and the table gets that board" {
     expect tab.texts(css("h1")) == ["Lunch"] and tab.is_disabled("Start the game")
     expect tab.texts(css("figcaption"))
       == ["5 × 5 quarter with 25 points and 7 primes to claim. 1 + i stays wild."]
+
+    // Those seven have a dot each, and so does 3i, which is a rotation of 3.
+    expect tab.attribute(css(".primes"), "d")
+      == "M15 5h0M5 15h0M25 15h0M15 25h0M35 25h0M25 35h0M45 35h0M35 45h0"
   })
 }
 
@@ -45,6 +49,7 @@ test "a host seats a member and two computers, reorders them, and unseats one" {
     tab.click("Unseat Gauss")
     expect names_at(bo, id) == ["Fermat", "ann", "bo"]
     expect tab.texts(css(".seat strong")) == ["Fermat", "ann", "bo"]
+    expect tab.texts(css(".seat:has(small) strong")) == ["Fermat"]  // It says who opens.
   })
 }
 
