@@ -10,7 +10,7 @@
 ## Rules that always hold
 Who may see and do what:
 - A visitor sees the rules of the game, and nothing else.
-- A member sees other members' names, but never their email addresses. No two have the same name.
+- A member sees other members' names, and no two have the same one. Only staff see email addresses.
 - A private game is seen only by its host and its players. Any member can watch an open one.
 - Only the host seats other people, orders the seats, opens the table, starts the game or deletes it. A member can take a free seat at an open table, and can leave any table before it starts.
 - Staff and admins look after accounts, and have no special power over games.
@@ -28,11 +28,14 @@ The game:
 - A finished game never changes.
 
 ## Other rules that a player would notice
+- A name has at most 30 characters, and a game's name 60.
+- A host can seat a member without asking. No mail is sent about games, so players find their turns on the first screen.
 - A board is a square or a disc around 0, or the square's upper right quarter. It reaches 4 to 9 steps from 0.
 - Turns go round the seats in order, and nobody can pass. So the first seats may get one more prime than the last.
 - A claim is refused if another was made since the player's screen was drawn, and a start is refused if the seats have changed.
 - A player who resigns is skipped and can't win. Their primes stay theirs.
-- After three days without a move, any other player who's still in the game can resign the one whose turn it is.
+- After three days without a move, the host or any other player who's still in the game can resign the one whose turn it is.
 - The host needn't play, and can seat computer players, which move about a second after their turn comes.
+- A practice game is against one computer, on the 11 × 11 square with 1 + i wild, and the member opens.
 - A member can host 20 unfinished games at once.
-- A finished game has at most one rematch, on the same board, with the first player moved to the last seat. Whoever asks for it is its host.
+- A finished game has at most one rematch, on the same board, with the first player moved to the last seat. Whoever asks for it is its host, and it's open if the first game was.

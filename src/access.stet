@@ -53,6 +53,11 @@ pub fn own_seat(user: User, game: Game) -> Seat {
   seat
 }
 
+// A host who isn't playing may too, or abandoned games would count against their limit for good.
+pub fn check_may_drop_idle(user: User, game: Game) {
+  if not is_host(user, game) { _ = own_seat(user, game) }
+}
+
 // A finished game that the user hosted or played in.
 pub fn game_for_rematch(db: State, user: User, id: Str) -> Game {
   found = game(db, user, id)

@@ -4,8 +4,10 @@ import server/scenarios { becomes_true, kill, start, wait }
 import ../share/board { Board }
 import ./account { joined }
 import ./board_screen { cell, explanation, picture }
-import ./helpers { claim_count, claim_point, small_board, started_game }
+import ./helpers { claim_count, claim_point, open_table, small_board, start_game, started_game }
+import ./hosting
 import ./main { play }
+import ./playing
 
 with scenarios, test_tabs
 
@@ -225,5 +227,20 @@ test "a member practices with a computer, and then plays it again" {
     expect tab.texts(css(".seat strong")) == ["Gauss", "ann"]
     tab.click("Start the game")
     expect comes_to_say(tab, "Your turn") and tab.is_visible("10 primes left")
+  })
+}
+
+test "a host who isn't playing can bring an abandoned game to an end" {
+  play(() => {
+    ann = joined("ann")
+    id = open_table(ann, [joined("bo"), joined("cy")])
+    ann.send(Server.hosting.leave(id))
+    start_game(ann, id)
+    expect ann.send(Server.playing.drop_idle(id, 0)) fails e and e.kind is :invalid
+    wait(73h)
+    tab = ann.open_tab("/games/{id}")
+    expect not tab.is_visible("Resign")
+    tab.click("Go on without bo")
+    expect comes_to_say(tab, "cy won by resignation")
   })
 }

@@ -50,7 +50,7 @@ export mutation resign(user: User, edit db: State, edit tx: Tx, id: Text) {
 // Resigns the player in `seat`, if they've kept the others waiting for too long.
 export mutation drop_idle(user: User, edit db: State, edit tx: Tx, id: Text, seat: Seat) {
   var game = access.game(db, user, id)
-  _ = access.own_seat(user, game)
+  access.check_may_drop_idle(user, game)
   var current = game.play_in_progress()
   if current.turn() != seat or tx.now < game.turn_began + patience {
     fail calls.invalid("They haven't kept you waiting for three days.")

@@ -1,5 +1,5 @@
-// How a saved game may change. `State.rules` asks each of these about every change to a game. They
-// don't use the mutations' helpers, so that one slip can't get into both.
+// How a saved game may change. `State.rules` asks each of these about every change to a game. Apart
+// from `Play.turn`, they don't use the mutations' helpers, so that one slip can't get into both.
 import ../share/gaussian { are_rotations }
 import ../share/ownership { Seat }
 import ../share/play { Claim }
@@ -62,8 +62,8 @@ pub fn Change.resigns_fairly(self) -> Bool {
   seat = resigned.last() else return false
   before = @before else return false
   is_idle = @was_turn_of(seat) and @now >= before.turn_began + 72h
-  resigned[..resigned.size - 1] == earlier
-    and (@plays_for(seat) or (is_idle and before.players.has(:member(@user_id))))
+  takes_part = before.host_id == @user_id or before.players.has(:member(@user_id))
+  resigned[..resigned.size - 1] == earlier and (@plays_for(seat) or (is_idle and takes_part))
 }
 
 pub fn Change.leaves_a_finished_game(self) -> Bool {

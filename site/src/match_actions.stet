@@ -24,7 +24,7 @@ pub view MatchActions(game: GameView, play: Play) {
   turn = play.turn() else return
   is_playing = game.my_seat is some(seat) and play.is_in(seat)
 
-  if is_playing and turn != game.my_seat {
+  if (is_playing or game.is_mine_to_host) and turn != game.my_seat {
     <DropIdle key={game.turn_began.ms()} game={game} seat={turn}/>
   }
   <div class="row">
