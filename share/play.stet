@@ -27,19 +27,48 @@ pub fn Play.new(board: Board, player_count: PlayerCount) -> Play {
 }
 
 pub fn Play.is_in(self, seat: Int) -> Bool {
+  claim result == (0 <= seat < @player_count and not @resigned.has(seat))
+
   0 <= seat < @player_count and not @resigned.any(other => other == seat)
 }
 
 // The players who haven't resigned.
 pub fn Play.contenders(self) -> List<Seat> {
+  claim every seat in 0..max_players { result.has(seat) == @is_in(seat) }
+
   List.filled_by(@player_count, seat => Seat(seat)).filter(seat => @is_in(seat))
 }
 
-pub fn Play.is_over(self) -> Bool { @turn() is none }
+pub fn Play.is_over(self) -> Bool {
+  claim result == @has_ended()
+
+  @turn() is none
+}
+
+// The primes have run out, or all but one player have resigned.
+pub spec fn Play.has_ended(self) -> Bool {
+  @claims.size >= @primes.size or not any first in 0..@player_count {
+    any second in 0..first { @is_in(first) and @is_in(second) }
+  }
+}
+
+// How many other seats come before this one, going round from whoever claimed last.
+pub spec fn Play.seats_before(self, seat: Seat) -> Int {
+  latest = @claims.last() else return seat
+  (seat - latest.seat - 1).floor_mod(@player_count)
+}
 
 // Returns none once the game is over.
 pub fn Play.turn(self) -> Seat? {
+  claim (result is none) == @has_ended()
   claim if result is some(seat) { seat < @player_count and not @resigned.has(seat) }
+
+  // Nobody who is still in is passed over.
+  claim if result is some(seat) {
+    every other in 0..@player_count {
+      if @is_in(other) { @seats_before(seat) <= @seats_before(other) }
+    }
+  }
 
   // Nobody moves twice in a row.
   claim if result is some(seat) and @claims.last() is some(latest) { seat != latest.seat }

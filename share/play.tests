@@ -48,6 +48,16 @@ test "a player who resigns is skipped, and the last one left wins" {
   expect play.is_over() and play.leaders(territory) == [2]
 }
 
+test "the turn passes on from whoever claimed last, even if they've since resigned" {
+  var play = Play(small, 4)
+  play.resigned.push(0)
+  expect advance(edit play) == 1
+  play.resigned.push(1)
+  expect [advance(edit play), advance(edit play), advance(edit play)] == [2, 3, 2]
+  play.resigned.push(3)
+  expect play.is_over() and play.contenders() == [2]
+}
+
 test "players who are level share the win" {
   var play = Play(small, 3)
   play.make_claim(0, Gaussian(4, 1))
