@@ -136,3 +136,18 @@ test "a player can be dropped three days into their own turn, and not before" {
     claim_point(cy, id, 3, 0)
   })
 }
+
+test "a player who has resigned can't drop anyone, unless they're the host" {
+  play(() => {
+    (ann, bo, cy, di) = (joined("ann"), joined("bo"), joined("cy"), joined("di"))
+    id = started_game(ann, [copy bo, cy, di])
+    ann.send(Server.playing.resign(id))
+    claim_point(bo, id, 1, 1)
+    bo.send(Server.playing.resign(id))
+    wait(73h)
+    dropping = Server.playing.drop_idle(id, 2)
+    expect bo.send(dropping) fails e and e.message == "You've resigned from this game."
+    ann.send(dropping)
+    expect shown(bo, id).play?.resigned == some([0, 1, 2])
+  })
+}

@@ -62,8 +62,10 @@ pub fn Change.resigns_fairly(self) -> Bool {
   seat = resigned.last() else return false
   before = @before else return false
   is_idle = @was_turn_of(seat) and @now >= before.turn_began + 72h
-  takes_part = before.host_id == @user_id or before.players.has(:member(@user_id))
-  resigned[..resigned.size - 1] == earlier and (@plays_for(seat) or (is_idle and takes_part))
+  may_drop = before.host_id == @user_id or @is_still_playing()
+  resigned[..resigned.size - 1] == earlier
+    and not earlier.has(seat)
+    and (@plays_for(seat) or (is_idle and may_drop))
 }
 
 pub fn Change.leaves_a_finished_game(self) -> Bool {
@@ -77,6 +79,11 @@ fn Change.was_turn_of(self, seat: Seat) -> Bool {
 
 fn Change.plays_for(self, seat: Seat) -> Bool {
   @before is some(before) and before.players.get(seat) == Player.member(@user_id)
+}
+
+fn Change.is_still_playing(self) -> Bool {
+  seat = @before?.players.find(:member(@user_id)) else return false
+  not resigned_in(@before).any(other => other == seat)
 }
 
 // A change that the server makes by itself has no user.

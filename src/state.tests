@@ -109,6 +109,24 @@ test "only someone who is idle is made to resign" {
   expect not passes("ann", before, with_game(with_claims([], resigned: [1])), at: 72h)
 }
 
+// Ann hosts a game between Bo, Cy, Di and Ed, in which these seats have resigned.
+fn four_players(resigned: List<Seat>) -> State {
+  players = ["bo", "cy", "di", "ed"].map(id => Player.member(id))
+  with_game(Game { ..table(), players, play: Play { ..Play(small_board, 4), resigned } })
+}
+
+test "only the host, or a player who is still in, drops someone" {
+  (before, without_bo) = (four_players([3]), four_players([3, 0]))
+  expect passes(each("ann", "cy", "di"), before, without_bo, at: 72h)
+  expect not passes(each("ed", "flo", ""), before, without_bo, at: 72h)
+}
+
+test "a resignation is made once, and isn't taken back" {
+  for resigned in [List<Seat>(), [2], [3, 3], [2, 3]] {
+    expect not passes("ed", four_players([3]), four_players(resigned))
+  }
+}
+
 test "a finished game never changes" {
   finished = with_claims([], resigned: [0])
   expect not is_allowed("bo", finished, with_claims([], resigned: [0, 1]))
