@@ -68,6 +68,15 @@ pub fn Change.resigns_fairly(self) -> Bool {
     and (@plays_for(seat) or (is_idle and may_drop))
 }
 
+// `resigns_fairly` counts from `turn_began`. So nobody's time may be cut short, or stretched.
+pub fn Change.times_each_turn(self) -> Bool {
+  after = @after else return true
+  before = @before else return after.turn_began == @now
+  is_same_turn =
+    after.play?.turn() == before.play?.turn() and claims_in(@after) == claims_in(@before)
+  after.turn_began == if is_same_turn { before.turn_began } else { @now }
+}
+
 pub fn Change.leaves_a_finished_game(self) -> Bool {
   before = @before else return true
   not before.is_over() or @after == before

@@ -117,6 +117,10 @@ pub State is saved_state.Stored {
     kept_willing = tx.keeps_rule("only someone who is idle is made to resign", willing)
     proved require kept_willing
 
+    is_timed = all_games(before.games, games, tx, change => change.times_each_turn())
+    kept_time = tx.keeps_rule("a turn is timed from the moment that it begins", is_timed)
+    proved require kept_time
+
     is_final = all_games(before.games, games, tx, change => change.leaves_a_finished_game())
     kept_final = tx.keeps_rule("a finished game never changes", is_final)
     proved require kept_final

@@ -32,9 +32,11 @@ fn passes(user_id: Str, before: State, after: State, role: Int = 0, at: Duration
 }
 
 // Whether the rules let `user_id` turn one game into the other.
-fn is_allowed(user_id: Str, before: Game?, after: Game?) -> Bool {
-  passes(user_id, with_game(before), with_game(after))
+fn is_allowed(user_id: Str, before: Game?, after: Game?, at: Duration = 0s) -> Bool {
+  passes(user_id, with_game(before), with_game(after), at: at)
 }
+
+fn timed_from(game: Game, at: Duration) -> Game { Game { ..game, turn_began: Moment.epoch() + at } }
 
 test "only staff can set someone else's name" {
   var named = State {}
@@ -101,29 +103,51 @@ test "a prime and its rotations are claimed once" {
 }
 
 test "only someone who is idle is made to resign" {
-  (before, without_ann) = (with_game(started()), with_game(with_claims([], resigned: [0])))
-  expect passes("ann", before, without_ann)
-  expect passes("bo", before, without_ann, at: 72h)
-  expect not passes("bo", before, without_ann, at: 71h)
-  expect not passes("cy", before, without_ann, at: 72h)
-  expect not passes("ann", before, with_game(with_claims([], resigned: [1])), at: 72h)
+  without_ann = with_claims([], resigned: [0])
+  expect is_allowed("ann", started(), without_ann)
+  expect is_allowed("bo", started(), timed_from(without_ann, 72h), at: 72h)
+  expect not is_allowed("bo", started(), timed_from(without_ann, 71h), at: 71h)
+  expect not is_allowed("cy", started(), timed_from(without_ann, 72h), at: 72h)
+  expect not is_allowed("ann", started(), timed_from(with_claims([], resigned: [1]), 72h), at: 72h)
 }
 
 // Ann hosts a game between Bo, Cy, Di and Ed, in which these seats have resigned.
-fn four_players(resigned: List<Seat>) -> State {
+fn four_players(resigned: List<Seat>) -> Game {
   players = ["bo", "cy", "di", "ed"].map(id => Player.member(id))
-  with_game(Game { ..table(), players, play: Play { ..Play(small_board, 4), resigned } })
+  Game { ..table(), players, play: Play { ..Play(small_board, 4), resigned } }
 }
 
 test "only the host, or a player who is still in, drops someone" {
-  (before, without_bo) = (four_players([3]), four_players([3, 0]))
-  expect passes(each("ann", "cy", "di"), before, without_bo, at: 72h)
-  expect not passes(each("ed", "flo", ""), before, without_bo, at: 72h)
+  (before, without_bo) = (four_players([3]), timed_from(four_players([3, 0]), 72h))
+  expect is_allowed(each("ann", "cy", "di"), before, without_bo, at: 72h)
+  expect not is_allowed(each("ed", "flo", ""), before, without_bo, at: 72h)
 }
 
 test "a resignation is made once, and isn't taken back" {
   for resigned in [List<Seat>(), [2], [3, 3], [2, 3]] {
-    expect not passes("ed", four_players([3]), four_players(resigned))
+    expect not is_allowed("ed", four_players([3]), four_players(resigned))
+  }
+}
+
+test "a turn is timed from the moment that it begins" {
+  changes: List<(Game?, Game)> = [
+    (none, started()),
+    (table(), started()),
+    (started(), with_claims([(0, 1, 1)])),
+    (started(), with_claims([], resigned: [0])),
+  ]
+
+  for (before, after) in changes {
+    expect is_allowed("ann", before, timed_from(after, 5h), at: 5h)
+    expect not is_allowed("ann", before, timed_from(after, each(0h, 4h, 6h)), at: 5h)
+  }
+}
+
+test "nothing moves the start of a turn that's still going on" {
+  for (user_id, after) in [("bo", four_players([])), ("ed", four_players([3]))] {
+    before = timed_from(four_players([]), 1h)
+    expect is_allowed(user_id, before, timed_from(after, 1h), at: 5h)
+    expect not is_allowed(user_id, before, timed_from(after, each(0h, 5h)), at: 5h)
   }
 }
 
