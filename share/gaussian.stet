@@ -1,4 +1,5 @@
 // Gaussian integers, which are complex numbers whose parts are whole.
+part proofs/gaussian
 
 pub data Gaussian { re: Int, im: Int }
 
@@ -8,21 +9,51 @@ pub const one = Gaussian(1, 0)
 pub fn Gaussian.new(re: Int, im: Int) -> Gaussian { Gaussian { re, im } }
 
 // The square of its distance from 0.
-pub fn Gaussian.norm(self) -> Int { @re * @re + @im * @im }
+pub fn Gaussian.norm(self) -> Int {
+  claim result == @exact_norm()
+
+  @re * @re + @im * @im
+}
+
+pub spec fn Gaussian.exact_norm(self) -> Int { @re * @re + @im * @im }
+
+// (a + bi)(c + di) = (ac − bd) + (ad + bc)i, in arithmetic that can't overflow.
+pub spec fn multiply_to(left: Gaussian, right: Gaussian, product: Gaussian) -> Bool {
+  (a, b, c, d) = (left.re, left.im, right.re, right.im)
+  product.re == a * c - b * d and product.im == a * d + b * c
+}
+
+pub proof fn norms_multiply(left: Gaussian, right: Gaussian, product: Gaussian) {
+  require multiply_to(left, right, product)
+  claim product.exact_norm() == left.exact_norm() * right.exact_norm()
+}
 
 pub fn Gaussian.times(self, other: Gaussian) -> Gaussian {
+  claim multiply_to(self, other, result)
+
   Gaussian(@re * other.re - @im * other.im, @re * other.im + @im * other.re)
 }
 
 // Returns none unless `divisor` goes into it exactly.
 pub fn Gaussian.divided_by(self, divisor: Gaussian) -> Gaussian? {
-  claim if result is some(quotient) { divisor.times(quotient) == self }
+  claim if result is some(quotient) { multiply_to(divisor, quotient, self) }
+  claim every quotient: Gaussian {
+    if divisor != zero and multiply_to(divisor, quotient, self) { result is not none }
+  }
 
   norm = divisor.norm()
   if norm == 0 { return none }
   scaled = @times(Gaussian(divisor.re, -divisor.im))
+  prove every exact: Gaussian {
+    if multiply_to(divisor, exact, self) { scaled.re % norm == 0 and scaled.im % norm == 0 }
+  } by {
+    conjugate_scales(divisor, exact, self, scaled)
+  }
+
   if scaled.re % norm != 0 or scaled.im % norm != 0 { return none }
-  Gaussian(scaled.re / norm, scaled.im / norm)
+  quotient = Gaussian(scaled.re / norm, scaled.im / norm)
+  proof scaling_cancels(divisor, quotient, self)
+  quotient
 }
 
 // A quarter turn about 0, which is the same as multiplying by i.
@@ -32,13 +63,15 @@ pub fn Gaussian.turned(self) -> Gaussian { Gaussian(-@im, @re) }
 // has the positive real axis and not the imaginary one.
 pub fn Gaussian.upright(self) -> Gaussian {
   claim are_rotations(result, self)
-  claim self == zero or (result.re > 0 and result.im >= 0)
+  claim self == zero or result.is_upright()
 
   if @re > 0 and @im >= 0 { return self }
   if @im < 0 and @re >= 0 { return @turned() }
   if @re < 0 and @im <= 0 { return @turned().turned() }
   @turned().turned().turned()
 }
+
+pub spec fn Gaussian.is_upright(self) -> Bool { @re > 0 and @im >= 0 }
 
 // Whether some number of quarter turns takes one to the other. Only claims and rules use this, so
 // that they don't share a mistake with `upright`.
