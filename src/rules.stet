@@ -1,5 +1,6 @@
-// How a saved game may change. `State.rules` asks each of these about every change to a game. Apart
-// from `Play.turn`, they don't use the mutations' helpers, so that one slip can't get into both.
+// How a saved game may change. `State.rules` asks each of these about every change to a game. They
+// don't use the mutations' helpers, so that one slip can't get into both. The exceptions are
+// `Play.turn` and `Board.primes`, whose claims say exactly what they return.
 import ../share/gaussian { are_rotations }
 import ../share/ownership { Seat }
 import ../share/play { Claim }
@@ -35,6 +36,13 @@ pub fn Change.keeps_its_seats(self) -> Bool {
     and after.is_open == before.is_open
     and after.play is some(now)
     and now.primes == was.primes
+}
+
+// From then on, `keeps_its_seats` holds the primes fixed, and `keeps_its_host` the board.
+pub fn Change.deals_its_boards_primes(self) -> Bool {
+  after = @after else return true
+  dealt = after.play else return true
+  @before?.play is not none or dealt.primes == after.board.primes()
 }
 
 // A change leaves the claims alone, or adds one for the player whose turn it was.

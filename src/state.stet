@@ -105,6 +105,10 @@ pub State is saved_state.Stored {
     kept_seats = tx.keeps_rule("a game that has started keeps its seats", same_seats)
     proved require kept_seats
 
+    is_dealt = all_games(before.games, games, tx, change => change.deals_its_boards_primes())
+    kept_primes = tx.keeps_rule("a game starts with its own board's primes", is_dealt)
+    proved require kept_primes
+
     in_turn = all_games(before.games, games, tx, change => change.claims_in_turn())
     kept_turns = tx.keeps_rule("players claim only on their own turn, and for good", in_turn)
     proved require kept_turns

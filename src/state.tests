@@ -1,5 +1,6 @@
 // These tests break each rule in `State.rules` on purpose. The mutations never do, so nothing else
 // would notice if a rule were weakened or removed.
+import ../share/board { Board }
 import ../share/gaussian { Gaussian }
 import ../share/ownership { Seat }
 import ../share/play { Claim, Play }
@@ -68,6 +69,15 @@ test "a game that has started keeps its seats" {
   swapped = Game { ..started(), players: [:member("bo"), :member("ann")] }
   for after in [some(swapped), some(Game { ..started(), is_open: true }), some(table()), none] {
     expect not is_allowed("ann", started(), after)
+  }
+}
+
+test "a game starts with its own board's primes, and keeps them" {
+  for board in [Board { ..small_board, reach: 9 }, Board { ..small_board, has_wild_prime: true }] {
+    misdealt = Game { ..table(), play: Play(board, 2) }
+    for before in [none, some(table()), some(started())] {
+      expect is_allowed("ann", before, started()) and not is_allowed("ann", before, misdealt)
+    }
   }
 }
 
