@@ -29,19 +29,37 @@ pub spec fn is_connected(region: [Gaussian], owners: Owners, seat: Seat) -> Bool
     })
 }
 
+// No connected region of the player's has more points, wherever it is and whatever its shape.
+pub spec fn is_largest(region: [Gaussian], owners: Owners, seat: Seat) -> Bool {
+  is_connected(region, owners, seat) and every other: List<Gaussian> {
+    if is_connected(other, owners, seat) { other.size <= region.size }
+  }
+}
+
+// Every neighbor that's the player's is in it too.
+spec fn is_whole(region: [Gaussian], owners: Owners, seat: Seat) -> Bool {
+  every point in region {
+    every next: Gaussian {
+      if are_adjacent(point, next) and owners.get(next) == seat { region.has(next) }
+    }
+  }
+}
+
 // All that can be reached from `start` by the player's own points.
 pub fn region_around(start: Gaussian, owners: Owners, seat: Seat) -> List<Gaussian> {
   claim is_connected(result, owners, seat)
   claim result.has(start) == (owners.get(start) == seat)
-  claim every point in result {
-    every next in neighbors(point) {
-      if owners.get(next) == seat { result.has(next) }
-    }
-  }
+  claim is_whole(result, owners, seat)
 
   if owners.get(start) != seat { return [] }
   var region: List<Gaussian> = [start], done = 0
   while done < region.size {
+    invariant every i in 0..done {
+      every next: Gaussian {
+        if are_adjacent(region[i], next) and owners.get(next) == seat { region.has(next) }
+      }
+    }
+
     for next in neighbors(region[done]) {
       if owners.get(next) == seat and not region.has(next) { region.push(next) }
     }
@@ -54,15 +72,53 @@ pub fn region_around(start: Gaussian, owners: Owners, seat: Seat) -> List<Gaussi
 
 // If several are as large, this is the first in the order of `owners`.
 pub fn largest_region(owners: Owners, seat: Seat) -> List<Gaussian> {
-  claim is_connected(result, owners, seat)
+  claim is_largest(result, owners, seat)
 
   var largest = List<Gaussian>(), counted = Set<Gaussian>()
   for point, owner in owners {
+    invariant is_connected(largest, owners, seat)
+    invariant every done: Gaussian {
+      if owners.get(done) == seat and not _rest.has(done) { counted.has(done) }
+    }
+
+    invariant every other: List<Gaussian> {
+      if is_connected(other, owners, seat) and other.size > 0 and counted.has(other[0]) {
+        other.size <= largest.size
+      }
+    }
+
     if owner != seat or counted.has(point) { continue }
     region = region_around(point, owners, seat)
-    for member in region { _ = counted.add(member) }
+    prove every other: List<Gaussian> {
+      if is_connected(other, owners, seat) and other.size > 0 and region.has(other[0]) {
+        other.size <= region.size
+      }
+    } by {
+      stays_inside(other, region, owners, seat)
+    }
+
+    spec earlier = counted
+    for at, member in region {
+      invariant every other: Gaussian {
+        counted.has(other) == (earlier.has(other) or region[..at].has(other))
+      }
+
+      _ = counted.add(member)
+    }
+
     if region.size > largest.size { largest = region }
   }
 
   largest
+}
+
+// A connected region that begins in a whole one can't get out of it.
+proof fn stays_inside(other: [Gaussian], region: [Gaussian], owners: Owners, seat: Seat) {
+  require is_connected(other, owners, seat), is_whole(region, owners, seat)
+  require other.size > 0, region.has(other[0])
+  claim other.size <= region.size
+
+  prove every i in 0..other.size { region.has(other[i]) }
+
+  pigeonhole(other, point => point, region)
 }

@@ -38,6 +38,8 @@ pub fn Survey.owners(self, holders: Holders) -> Owners {
 
 // `largest` has each seat's largest region.
 pub type Territory { pub readonly owners: Owners, pub readonly largest: List<List<Gaussian>> }
+  claim @largest.size == ownership.max_players
+  claim every seat in 0..ownership.max_players { regions.is_largest(@largest[seat], @owners, seat) }
 
 pub fn Territory.new(survey: Survey, holders: Holders) -> Territory {
   owners = survey.owners(holders)
@@ -45,7 +47,13 @@ pub fn Territory.new(survey: Survey, holders: Holders) -> Territory {
   Territory { owners, largest }
 }
 
-pub fn Territory.score(self, seat: Seat) -> Int { @largest[seat].size }
+pub fn Territory.score(self, seat: Seat) -> Int {
+  claim any region: List<Gaussian> {
+    regions.is_largest(region, @owners, seat) and result == region.size
+  }
+
+  @largest[seat].size
+}
 
 // All of a player's points, whether or not they're connected.
 pub fn Territory.area(self, seat: Seat) -> Int { @owners.count((_, owner) => owner == seat) }
