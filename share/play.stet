@@ -100,7 +100,17 @@ fn Play.next_after(self, seat: Int) -> Seat? {
   none
 }
 
-pub fn Play.holders(self) -> Holders { Map.of(@claims, made => (made.prime, made.seat)) }
+// Every prime that's been claimed has a holder, and nobody holds one that they didn't claim.
+pub spec fn Play.is_held_by(self, holders: Holders) -> Bool {
+  (every made in @claims { holders.has(made.prime) })
+    and every prime, seat in holders { @claims.has(Claim { seat, prime }) }
+}
+
+pub fn Play.holders(self) -> Holders {
+  claim @is_held_by(result)
+
+  Map.of(@claims, made => (made.prime, made.seat))
+}
 
 pub fn Play.is_taken(self, point: Gaussian) -> Bool {
   claim result == any made in @claims { are_rotations(made.prime, point) }

@@ -1,5 +1,6 @@
 // A board at one moment of a game, with all that the screens say about its points.
 import ../../share/board { Board }
+import ../../share/factoring
 import ../../share/gaussian
 import ../../share/gaussian { Gaussian }
 import ../../share/ownership
@@ -7,15 +8,18 @@ import ../../share/ownership { Holders, Seat }
 import ../../share/territory { Survey, Territory }
 
 // `names` are the players', by seat.
-pub data Position {
-  board: Board,
-  names: List<Text>,
-  survey: Survey,
-  holders: Holders,
-  territory: Territory,
+pub type Position {
+  pub readonly board: Board,
+  pub readonly names: List<Text>,
+  pub readonly survey: Survey,
+  pub readonly holders: Holders,
+  pub readonly territory: Territory,
 }
+  claim @survey.is_of(@board) and @survey.is_colored(@territory.owners, @holders)
 
 pub fn Position.new(board: Board, names: List<Text>, holders: Holders) -> Position {
+  claim result.board == board and identical(result.holders, holders)
+
   survey = Survey(board)
   territory = Territory(survey, holders)
   Position { board, names, survey, holders, territory }
@@ -30,9 +34,20 @@ pub fn Position.after_claim(self, seat: Seat, prime: Gaussian) -> Position {
 
 pub fn Position.seats(self) -> List<Seat> { List.filled_by(@names.size, seat => Seat(seat)) }
 
-pub fn Position.owner(self, point: Gaussian) -> Seat? { @territory.owners.get(point) }
+pub fn Position.owner(self, point: Gaussian) -> Seat? {
+  // The factors that color a point are the ones that are listed for it.
+  claim result == ownership.owner_of(@factors(point), @holders)
+
+  @territory.owners.get(point)
+}
 
 pub fn Position.factors(self, point: Gaussian) -> List<Gaussian> {
+  claim if @board.covers(point) and point != gaussian.zero {
+    factoring.are_factors_of(result, point)
+  } else {
+    result.is_empty()
+  }
+
   @survey.factors.get(point) else []
 }
 

@@ -6,6 +6,13 @@ import ./position { Position }
 
 // The board once the game has had `play`'s claims.
 pub fn position_in(game: GameView, play: Play?) -> Position {
+  claim result.board == game.board
+  claim if play is some(so_far) {
+    so_far.is_held_by(result.holders)
+  } else {
+    result.holders.is_empty()
+  }
+
   Position(game.board, game.players.map(seated => seated.name), play?.holders() else Map())
 }
 
