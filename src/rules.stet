@@ -16,6 +16,7 @@ pub fn Change.keeps_its_host(self) -> Bool {
   after.host_id == before.host_id and after.board == before.board
 }
 
+// Anyone but the host may only take the last seat, or give up their own.
 pub fn Change.is_seated_by_host(self) -> Bool {
   before = @before else return true
   if before.has_started() or before.host_id == @user_id { return true }
@@ -24,8 +25,9 @@ pub fn Change.is_seated_by_host(self) -> Bool {
   not after.has_started()
     and after.is_open == before.is_open
     and (before.is_open or before.players.has(user))
-    and after.players.filter(other => other != user)
-      == before.players.filter(other => other != user)
+    and (after.players == before.players
+      or after.players == before.players + [user]
+      or after.players == before.players.filter(other => other != user))
 }
 
 pub fn Change.keeps_its_seats(self) -> Bool {

@@ -65,6 +65,14 @@ test "only the host seats others, starts a game or deletes it" {
   expect is_allowed("cy", Game { ..table(), is_open: true }, Game { ..with_cy, is_open: true })
 }
 
+test "only the host orders the seats, even a member's own" {
+  open = Game { ..table(), is_open: true }
+  bo_first = Game { ..open, players: [:member("bo"), :member("ann")] }
+  expect is_allowed("ann", open, bo_first) and not is_allowed("bo", open, bo_first)
+  cy_first = Game { ..open, players: [:member("cy"), :member("ann"), :member("bo")] }
+  expect is_allowed("ann", open, cy_first) and not is_allowed("cy", open, cy_first)
+}
+
 test "a game that has started keeps its seats" {
   swapped = Game { ..started(), players: [:member("bo"), :member("ann")] }
   for after in [some(swapped), some(Game { ..started(), is_open: true }), some(table()), none] {
