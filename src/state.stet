@@ -88,10 +88,11 @@ pub State is saved_state.Stored {
     State { names, games } = after
 
     only_own_name = names.all_changes(before.names, (member_id, _, _) => member_id == tx.user_id)
-    tx.guard_rule(
+    kept_names = tx.keeps_rule(
       "only staff can set someone else's name",
       only_own_name or tx.role >= Role.staff.rank(),
     )
+    proved require kept_names
 
     same_host = all_games(before.games, games, tx, change => change.keeps_its_host())
     kept_host = tx.keeps_rule("whoever sets up a game hosts it, and its board is fixed", same_host)
