@@ -23,6 +23,9 @@ pub data Play {
 }
 
 pub fn Play.new(board: Board, player_count: PlayerCount) -> Play {
+  claim result.primes == board.primes() and result.player_count == player_count
+  claim result.claims.is_empty() and result.resigned.is_empty()
+
   Play { primes: board.primes(), player_count }
 }
 

@@ -7,12 +7,23 @@ import ../share/ownership { Seat }
 import ./game { Game }
 import ./state { State }
 
+// What claims take to be inside a row, whoever may see it.
+spec fn contents(stored: Private<Game>) -> Game? { stored.read(private_rows.read_as(stored.owner)) }
+
+pub spec fn saved_game(db: State, id: Str) -> Game? { contents(try db.games.row(id)) }
+
+pub spec fn may_see(user: User, game: Game) -> Bool {
+  game.is_open or game.host_id == user.id or game.players.has(:member(user.id))
+}
+
 // Returns none if the user may not see this game.
 pub fn visible_game(user: User, stored: Private<Game>) -> read Game? {
   from stored
   claim if result is some(game) {
-    game.is_open or game.host_id == user.id or game.players.has(:member(user.id))
+    may_see(user, game) and contents(stored) is some(saved) and identical(saved, game)
   }
+
+  claim if contents(stored) is some(game) and may_see(user, game) { result is not none }
 
   game = try stored.read(private_rows.read_as(stored.owner))
   if game.is_open or takes_part(user, game) { game } else { none }

@@ -1,0 +1,124 @@
+// A server that refused everything would keep every rule in rules.stet. So these prove that a fair
+// request is accepted, and that what's saved is what was asked for. Nothing calls them. As claims
+// of the mutations themselves, they'd keep the rules' proofs from looking inside those.
+import calls { Seen }
+import server/backend { Tx, User }
+import ../share/gaussian { Gaussian, are_rotations }
+import ../share/ownership { Seat }
+import ../share/play { Claim }
+import ./access { saved_game }
+import ./game { Game, Player }
+import ./hosting
+import ./playing
+import ./state { State }
+
+pub fn a_fair_claim_is_saved(
+  user: User,
+  edit db: State,
+  edit tx: Tx,
+  id: Text,
+  point: Gaussian,
+  seen_claims: Seen<Int>,
+) -> ProofOnly<Bool> fails nothing {
+  claim result
+
+  spec before = saved_game(db, id)
+  spec is_fair = before is some(game)
+    and game.play is some(play)
+    and play.turn() is some(seat)
+    and game.players[seat] == :member(user.id)
+    and game.board.covers(point)
+    and play.primes.has(point.upright())
+    and not (any made in play.claims { are_rotations(made.prime, point) })
+    and seen_claims.value == play.claims.size
+
+  playing.make_claim(user, edit db, edit tx, id, point, seen_claims) catch _ {
+    return proof_only(not is_fair)
+  }
+
+  prove is_fair
+  proof_only(
+    is_fair
+      and before?.play is some(was)
+      and was.turn() is some(seat)
+      and saved_game(db, id)?.play is some(now)
+      and now.claims == was.claims + [Claim { seat, prime: point.upright() }],
+  )
+}
+
+pub fn a_player_can_resign(user: User, edit db: State, edit tx: Tx, id: Text) -> ProofOnly<Bool>
+    fails nothing {
+  claim result
+
+  spec is_fair =
+    saved_game(db, id) is some(game) and game.play?.turn() is not none and is_still_in(user, game)
+  playing.resign(user, edit db, edit tx, id) catch _ { return proof_only(not is_fair) }
+  proof_only(is_fair and saved_game(db, id) is some(after) and not is_still_in(user, after))
+}
+
+pub fn an_idle_player_can_be_dropped(
+  user: User,
+  edit db: State,
+  edit tx: Tx,
+  id: Text,
+  seat: Seat,
+) -> ProofOnly<Bool> fails nothing {
+  claim result
+
+  spec is_fair = saved_game(db, id) is some(game)
+    and game.play?.turn() == seat
+    and tx.now >= game.turn_began + 72h
+    and (game.host_id == user.id or is_still_in(user, game))
+  playing.drop_idle(user, edit db, edit tx, id, seat) catch _ { return proof_only(not is_fair) }
+  proof_only(is_fair and saved_game(db, id)?.play is some(play) and play.resigned.has(seat))
+}
+
+pub fn a_free_seat_can_be_taken(user: User, edit db: State, id: Text) -> ProofOnly<Bool>
+    fails nothing {
+  claim result
+
+  spec has_room = saved_game(db, id) is some(game)
+    and game.is_open
+    and game.play is none
+    and game.players.size < 4
+  hosting.sit_down(user, edit db, id) catch _ { return proof_only(not has_room) }
+  proof_only(saved_game(db, id) is some(after) and after.players.has(:member(user.id)))
+}
+
+pub fn a_table_can_be_left(user: User, edit db: State, id: Text) -> ProofOnly<Bool> fails nothing {
+  claim result
+
+  spec is_seated =
+    saved_game(db, id) is some(game) and game.play is none and game.players.has(:member(user.id))
+  hosting.leave(user, edit db, id) catch _ { return proof_only(not is_seated) }
+  proof_only(saved_game(db, id) is some(after) and not after.players.has(:member(user.id)))
+}
+
+pub fn a_host_can_start(
+  user: User,
+  edit db: State,
+  edit tx: Tx,
+  id: Text,
+  seen: Seen<List<Player>>,
+) -> ProofOnly<Bool> fails nothing {
+  claim result
+
+  spec is_fair = saved_game(db, id) is some(game)
+    and game.host_id == user.id
+    and game.play is none
+    and game.players.size >= 2
+    and game.players == seen.value
+  hosting.start(user, edit db, edit tx, id, seen) catch _ { return proof_only(not is_fair) }
+  proof_only(
+    is_fair
+      and saved_game(db, id) is some(after)
+      and after.play is not none
+      and after.players == seen.value
+  )
+}
+
+spec fn is_still_in(user: User, game: Game) -> Bool {
+  game.play is some(play) and any seat in 0..game.players.size {
+    game.players[seat] == :member(user.id) and play.is_in(seat)
+  }
+}
