@@ -61,6 +61,20 @@ test "nobody else can tell what's played in a private game, even an admin" with 
   })
 }
 
+test "nobody else can tell that a private game has been set up" with scenarios {
+  set_time_limit(5m)
+  two_worlds.run(play, worlds => {
+    (ann, bo) = (joined("ann"), joined("bo"))
+    _ = worlds.secretly(
+      owner: ann,
+      outsiders: [bo, signed_in("admin"), anonymous()],
+      () => ann.post_call(Server.hosting.create("Secret", small_board)),
+    )
+
+    play_alone(bo)
+  })
+}
+
 // This sends generated requests, and fails if one gets a 500 in place of a refusal.
 test "no request breaks a rule" (seed: request_search.Seed) with scenarios {
   set_time_limit(5m)

@@ -16,6 +16,7 @@ import ./acceptance
 import ./access
 import ./computer_turns
 import ./people
+import ./privacy
 import ./routes
 import ./state { database }
 
