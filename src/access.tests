@@ -1,13 +1,15 @@
 import server/access_test { Customer }
 import server/request_search
-import server/scenarios { TestClient, anonymous }
+import server/scenarios { TestClient, anonymous, wait }
 import server/two_worlds
 import ../share/computers { Computer }
 import ./account { joined, signed_in }
-import ./helpers { claim_point, claiming, small_board, start_game }
+import ./helpers { claim_point, claiming, open_table, small_board, start_game }
 import ./main { play }
 import ./people { invited }
+import ./roles { Role }
 import ./hosting
+import ./lobby
 import ./playing
 
 // This fails if a user can see or change what's another's, or use what's only for staff. It finds
@@ -19,9 +21,9 @@ test "each route keeps users apart" with scenarios {
     :shared("/_calls/account/join"),
     :shared("/_calls/reset/*"),
     :shared_reply("/_calls/lobby/find_members"),  // Members may see each other's names.
-    :shared_reply("/_calls/lobby/open_games"),    // A test below shows that it has no private one.
+    :shared_reply("/_calls/lobby/open_games"),  // A test below shows that it has no private one.
+    :shared_input("/_calls/hosting/seat", "member"),  // A host can seat any member.
     :grants_access("/_calls/hosting/set_open"),
-    :untested("/_calls/playing/drop_idle"),  // It takes three days, so playing.tests has it.
   ])
 }
 
@@ -78,13 +80,18 @@ test "nobody else can tell that a private game has been set up" with scenarios {
 // This sends generated requests, and fails if one gets a 500 in place of a refusal.
 test "no request breaks a rule" (seed: request_search.Seed) with scenarios {
   set_time_limit(5m)
-  request_search.run(play, seed, set_up_users)
+  request_search.run(play, seed, set_up_search)
 }
 
 // List what a lower role may use after `except`, so that a route that's added later is refused too.
 const only_for_admins = """
   /_calls/people/* except /_calls/people/list /_calls/people/invite /_calls/people/withdraw
   /_calls/people/set_disabled
+  """
+
+const only_for_members = """
+  /_calls/* except /_calls/account/join /_calls/account/sign_in /_calls/reset/* /_calls/session
+  /_calls/sign_out
   """
 
 // This is called for each of two users, on one server. If the test can't make an export work, it
@@ -103,13 +110,51 @@ fn set_up_users(name: Str) -> Customer {
   user.send(Server.hosting.delete(user.send(Server.hosting.create("Mistake", small_board))))
   finished = user.send(Server.hosting.practice(:fermat))
   user.send(Server.playing.resign(finished))
+  stall_a_game(user, name, leaver_id)
   Customer {
     people: [user],
     staff: [copy admin, copy clerk],  // They may see every user's data.
     staff_only: ["/_calls/people/*"],
-    refused: [(signed_out, "/_calls/account/my_name"), (clerk, only_for_admins)],
+    refused: [
+      (signed_out, only_for_members),
+      (anonymous(), only_for_members),
+      (clerk, only_for_admins),
+    ],
     leavers: [(leaver, admin.new_call(Server.people.set_disabled(leaver_id, true)))],
   }
+}
+
+// The search also gets an open table and a second member, which the access test would take for a
+// leak, and the changes to accounts that it can't make up by itself.
+fn set_up_search(name: Str) -> Customer {
+  var customer = set_up_users(name)
+  (admin, (guest, guest_id)) = (signed_in("admin"), invited("guest-{name}"))
+  host = copy customer.people[0]
+  id = open_table(host, [copy guest])
+  guest.send(Server.hosting.leave(id))
+  for role in [Role.staff, :member] { admin.send(Server.people.set_role(guest_id, role)) }
+
+  // An invitation is withdrawn from someone who has been given a seat.
+  admin.send(Server.people.invite("typo-{name}", "typo-{name}@example.com", :member))
+  found = host.send(Server.lobby.find_members(id, "typo-{name}"))
+  :member(typo_id) = found[0].player else panic("that's a member")
+  host.send(Server.hosting.seat(id, :member(typo_id)))
+  admin.send(Server.people.withdraw(typo_id))
+  customer.people.push(guest)
+  customer
+}
+
+// Drops a guest who is idle, and leaves another game in which they could be.
+fn stall_a_game(host: TestClient, name: Str, guest_id: Str) {
+  ids = List.filled_by(2, _ => host.send(Server.hosting.create("{name}'s wait", small_board)))
+  for id in ids {
+    host.send(Server.hosting.seat(id, :member(guest_id)))
+    start_game(host, id)
+    claim_point(host, id, 1, 1)
+  }
+
+  wait(72h)
+  host.send(Server.playing.drop_idle(ids[0], 1))
 }
 
 fn seat_guests(host: TestClient, id: Str, guest_id: Str) {
@@ -131,4 +176,7 @@ fn play_alone(member: TestClient) {
   claim_point(member, id, 1, 1)
   member.send(Server.playing.resign(id))
   _ = member.send(Server.hosting.rematch(id))
+  stalled = member.send(Server.hosting.practice(:fermat))
+  wait(72h)
+  member.send(Server.playing.drop_idle(stalled, 0))
 }
