@@ -60,6 +60,7 @@ test "a point that's won by a repeated factor is explained" {
       "It belongs to Ada, who holds 2 of its 3 factors. Nobody else holds as many.",
       "It's in a region of 4, and they have none larger.",
     ]
+    expect tab.texts(css(".factor .prime")) == ["1 + i", "1 + i", "2 + i"]
     expect tab.texts(css(".factor small")) == ["Ada", "Ada", "Blaise"]
     expect tab.count(css(".cell.related")) == 8
   })

@@ -46,6 +46,19 @@ test "two people play a whole game, and a third watches" {
   })
 }
 
+test "the fourth player claims, and each of the four has their own color" {
+  play(() => {
+    players = [joined("ann"), joined("bo"), joined("cy"), joined("di")]
+    id = started_game(players[0], players[1..])
+    for seat, (re, im) in [(1, 1), (2, 1), (1, 2)] { claim_point(players[seat], id, re, im) }
+    tab = players[3].open_tab("/games/{id}")
+    claim_by_page(tab, "3")
+    expect comes_to_say(tab, "ann's turn")
+    expect picture(tab) == ["AoaBa", "D=o=C", "acaoa", ".ab=o", "..ada"]
+    expect ["0", "1", "2", "3"].map(seat => tab.count(css(".cell.seat-{seat}"))) == [9, 2, 2, 2]
+  })
+}
+
 test "a preview shows what a prime would win and tie, and claims nothing" {
   play(() => {
     (ann, bo) = (joined("ann"), joined("bo"))
