@@ -27,6 +27,12 @@ pub data Game {
     and players.all(player => players.count(other => other == player) == 1)
     and (play is none or play?.player_count == players.size)
 
+// The mutations never test that `where`, so nothing else would notice if it were weakened.
+pub proof fn seats_are_fair(game: Game) {
+  claim if game.play is some(play) { 2 <= game.players.size <= 4 and play.player_count == game.players.size }
+  claim game.players.all_distinct(player => player)
+}
+
 pub fn Game.has_started(self) -> Bool { @play is not none }
 
 pub fn Game.is_over(self) -> Bool { @play is some(play) and play.is_over() }

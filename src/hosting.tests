@@ -5,6 +5,7 @@ import ./helpers { names_at, open_table, shown, small_board, start_game, started
 import ./main { play }
 import ./people { invited }
 import ./playing
+import ./games
 
 with scenarios
 
@@ -98,6 +99,34 @@ test "a member hosts twenty unfinished games at most" {
     expect open_table(ann, []) fails e and e.message.contains("20 unfinished games")
     ann.send(Server.hosting.delete(ids[0]))
     _ = open_table(ann, [])
+  })
+}
+
+test "neither a finished game nor someone else's counts toward the twenty" {
+  play(() => {
+    (ann, bo) = (joined("ann"), joined("bo"))
+    _ = open_table(bo, [copy ann])
+    ids = List.filled_by(20, _ => ann.send(Server.hosting.practice(:fermat)))
+    expect open_table(ann, []) fails e and e.message.contains("20 unfinished games")
+    ann.send(Server.playing.resign(ids[0]))
+    _ = open_table(ann, [])
+    expect ann.send(Server.hosting.rematch(ids[0])) fails e
+      and e.message.contains("20 unfinished games")
+  })
+}
+
+test "a rematch has the first game's board, and is only open if that was" {
+  is_open = each(false, true)
+  play(() => {
+    (ann, bo, cy) = (joined("ann"), joined("bo"), joined("cy"))
+    board = Board { shape: :disc, reach: 6, has_wild_prime: true }
+    id = open_table(ann, [copy bo], board)
+    ann.send(Server.hosting.set_open(id, is_open))
+    start_game(ann, id)
+    ann.send(Server.playing.resign(id))
+    again = bo.send(Server.hosting.rematch(id))
+    expect shown(bo, again).board == board and shown(bo, again).is_mine_to_host
+    expect cy.post_call(Server.games.one(again)).status() == if is_open { 200 } else { 404 }
   })
 }
 

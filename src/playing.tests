@@ -93,6 +93,25 @@ test "of several claims that are sent at once, just one is made" {
   })
 }
 
+test "an overdue player claims just as two others drop them, and only one of those counts" {
+  play(() => {
+    simulate(only: [], () => {
+      players = [joined("ann"), joined("bo"), joined("cy")]
+      id = started_game(players[0], players[1..])
+      wait(73h)
+      replies = tasks.map_index(players.size, i => {
+        call = if i == 0 { claiming(id, 1, 1, seen: 0) } else { Server.playing.drop_idle(id, 0) }
+        players[i].post_call(call)
+      })
+
+      expect replies.count(reply => reply.status() == 200) == 1
+      after = shown(players[0], id).play else panic("it has started")
+      expected = if replies[0].status() == 200 { (1, 0) } else { (0, 1) }
+      expect (after.claims.size, after.resigned.size) == expected and after.turn() == 1
+    })
+  })
+}
+
 test "a claim is saved once, even if the server crashes or its disk fails" {
   play(() => {
     ann = joined("ann")
