@@ -55,6 +55,23 @@ pub spec fn Play.has_ended(self) -> Bool {
   }
 }
 
+// `has_ended` only counts the claims. If each was for a different one of the game's primes, as the
+// server's rules make sure, then they run out just when none is left.
+pub proof fn primes_run_out_when_all_are_claimed(play: Play) {
+  require play.primes.all_distinct(prime => prime), play.claims.all_distinct(made => made.prime)
+  require every made in play.claims { play.primes.has(made.prime) }
+  claim (play.claims.size >= play.primes.size) == every prime in play.primes {
+    any made in play.claims { made.prime == prime }
+  }
+
+  pigeonhole(play.claims, made => made.prime, play.primes)
+  if every prime in play.primes {
+    any made in play.claims { made.prime == prime }
+  } {
+    pigeonhole(play.primes, prime => prime, play.claims.map(made => made.prime))
+  }
+}
+
 // How many other seats come before this one, going round from whoever claimed last.
 pub spec fn Play.seats_before(self, seat: Seat) -> Int {
   latest = @claims.last() else return seat

@@ -29,7 +29,10 @@ pub data Game {
 
 // The mutations never test that `where`, so nothing else would notice if it were weakened.
 pub proof fn seats_are_fair(game: Game) {
-  claim if game.play is some(play) { 2 <= game.players.size <= 4 and play.player_count == game.players.size }
+  claim if game.play is some(play) {
+    2 <= game.players.size <= 4 and play.player_count == game.players.size
+  }
+
   claim game.players.all_distinct(player => player)
 }
 

@@ -40,6 +40,7 @@ pub fn a_hidden_game_is_like_none(
 
   spec is_hidden = saved_game(db, id) is some(game) and not may_see(user, game)
   var without = copy db
+
   // allow(lost-edit): this copy is only for comparing.
   without.games.remove(id)
   if_there = outcome(() => send(user, edit db, edit tx, id, request))
