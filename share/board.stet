@@ -60,6 +60,7 @@ pub fn Board.points(self) -> List<Gaussian> {
     invariant @has_listed(points, @low(), im - 1)
 
     for re in @low()..@reach + 1 {
+      // The rows above are done, and so is this one up to `re`.
       invariant @has_listed(points, re, im)
 
       if @has(Gaussian(re, im)) { points.push(Gaussian(re, im)) }

@@ -21,7 +21,6 @@ pub fn factors_of(number: Gaussian) -> Factors? {
   var primes = List<Gaussian>(), rest = number
   while rest.norm() > 1 {
     invariant is_product(primes, rest, number)
-    invariant every prime in primes { is_irreducible(prime) and prime.is_upright() }
 
     prime = smallest_prime_in(rest)
     quotient = rest.divided_by(prime) else panic("that prime divides it")

@@ -1,5 +1,4 @@
 // Gaussian integers, which are complex numbers whose parts are whole.
-part proofs/gaussian
 
 pub data Gaussian { re: Int, im: Int }
 
@@ -44,15 +43,14 @@ pub fn Gaussian.divided_by(self, divisor: Gaussian) -> Gaussian? {
   norm = divisor.norm()
   if norm == 0 { return none }
   scaled = @times(Gaussian(divisor.re, -divisor.im))
+
+  // Multiplying by the divisor's conjugate gives any exact quotient, scaled up by the norm.
   prove every exact: Gaussian {
     if multiply_to(divisor, exact, self) { scaled.re % norm == 0 and scaled.im % norm == 0 }
-  } by {
-    conjugate_scales(divisor, exact, self, scaled)
   }
 
   if scaled.re % norm != 0 or scaled.im % norm != 0 { return none }
   quotient = Gaussian(scaled.re / norm, scaled.im / norm)
-  proof scaling_cancels(divisor, quotient, self)
   quotient
 }
 

@@ -118,6 +118,7 @@ proof fn stays_inside(other: [Gaussian], region: [Gaussian], owners: Owners, sea
   require other.size > 0, region.has(other[0])
   claim other.size <= region.size
 
+  // Each point is next to an earlier one, which is inside.
   prove every i in 0..other.size { region.has(other[i]) }
 
   pigeonhole(other, point => point, region)

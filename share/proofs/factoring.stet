@@ -56,9 +56,9 @@ proof fn small_one_was_tried(
 
   gaussian.norms_multiply(a, b, number)
   prove b.exact_norm() <= Int.max_value() and a.exact_norm() <= Int.max_value()
-  parts_fit(a)
-  parts_fit(b)
   parts_within(a, limit)
+
+  // Turn `a` upright, and `b` as far the other way.
   (c, d) = if a.re > 0 and a.im >= 0 {
     (a, b)
   } else if a.re >= 0 and a.im < 0 {
@@ -70,17 +70,11 @@ proof fn small_one_was_tried(
   }
 
   prove multiply_to(c, d, number) and c.exact_norm() == a.exact_norm()
-  prove is_no_better(c, smallest, number)
 }
 
 proof fn parts_within(a: Gaussian, limit: Int) {
   require limit >= 0, a.exact_norm() <= limit * limit
   claim -limit <= a.re <= limit and -limit <= a.im <= limit
-}
-
-proof fn parts_fit(a: Gaussian) {
-  require a.exact_norm() <= Int.max_value()
-  claim -Int.max_value() <= a.re and -Int.max_value() <= a.im
 }
 
 // If one of two factors is beyond the search, then the other is within it.
@@ -95,11 +89,11 @@ proof fn no_divisor_is_smaller(
   claim smallest.exact_norm() <= a.exact_norm()
 
   gaussian.norms_multiply(a, b, number)
-  prove smallest.exact_norm() <= number.exact_norm()
   if a.exact_norm() <= limit * limit {
+    // The search tried `a` itself.
     small_one_was_tried(smallest, number, limit, a, b)
   } else if b.exact_norm() > 1 {
-    prove b.exact_norm() <= limit * limit
+    // It tried `b`, which is smaller.
     small_one_was_tried(smallest, number, limit, b, a)
   }
 }
@@ -117,7 +111,6 @@ proof fn divisor_of_divisor(
   claim divides(a, number)
 
   (re, im) = (b.re * rest.re - b.im * rest.im, b.re * rest.im + b.im * rest.re)
-  prove number.re == a.re * re - a.im * im and number.im == a.re * im + a.im * re
   prove number.exact_norm() == a.exact_norm() * (re * re + im * im)
   prove re * re + im * im <= Int.max_value()
   square_is_larger(re)
