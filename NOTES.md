@@ -18,13 +18,14 @@ Who may see and do what:
 The game:
 - A game has two to four players, and nobody has two seats.
 - Once a game has started, its board, its seats and who may watch it never change, and it's never deleted.
+- A game's primes are those of its own board, apart from 1 + i if that's wild.
 - Players claim only on their own turn, one prime at a time, and only for themselves.
 - A prime and its quarter-turn rotations are claimed together, once. A claim is never taken back.
 - A point's listed factors multiply back to it, allowing for rotation.
 - A point belongs to whoever holds the most of its prime factors, counting repeats.
 - A tied point belongs to nobody and connects nothing.
 - A player's score is the size of their largest connected region.
-- Nobody is made to resign, unless they've kept the others waiting for three days.
+- Nobody is made to resign, unless they've kept the others waiting for three days. That's counted from when their turn began, and someone else's resigning doesn't restart it.
 - A finished game never changes.
 
 ## Other rules that a player would notice
@@ -34,8 +35,8 @@ The game:
 - Turns go round the seats in order, and nobody can pass. So the first seats may get one more prime than the last.
 - A claim is refused if another was made since the player's screen was drawn, and a start is refused if the seats have changed.
 - A player who resigns is skipped and can't win. Their primes stay theirs.
-- After three days without a move, the host or any other player who's still in the game can resign the one whose turn it is.
+- After three days without a move, the host or any other player who's still in the game can resign the one whose turn it is. The host can even after resigning.
 - The host needn't play, and can seat computer players, which move about a second after their turn comes.
 - A practice game is against one computer, on the 11 × 11 square with 1 + i wild, and the member opens.
 - A member can host 20 unfinished games at once.
-- A finished game has at most one rematch, on the same board, with the first player moved to the last seat. Whoever asks for it is its host, and it's open if the first game was.
+- A finished game has at most one rematch, on the same board, with the first player moved to the last seat. Whoever asks for it is its host, and it's open if the first game was. Someone from the first game who has no seat at a private rematch is told that there is one if they ask, and nothing more.
