@@ -4,6 +4,7 @@ import server/scenarios {
   Checkpoint, Reply, TestClient, anonymous, as_user, becomes_true, checkpoint, last_as_reply,
 }
 import ./main { play }
+import ./people
 import ./people { invited }
 
 // `Server.FILE.NAME(…)` makes the call that the page would. A client's `send` sends it and returns
@@ -95,5 +96,16 @@ test "someone whose name is taken is told so, and joins with another" with scena
     tab.type("Name", "Ann B")
     tab.click("Join")
     expect signed_in("other").send(Server.account.my_name()) == "Ann B"
+  })
+}
+
+test "nobody joins as a second Ann Lee, by adding a space" with scenarios {
+  play(() => {
+    signed_in("admin").send(Server.people.invite("Ann Lee", "ann@example.com", :member))
+    since = checkpoint()
+    _ = post_join("other", none)
+    code = mailed_code("other", since)
+    joining = Server.account.join("Ann  Lee", "other@example.com", "a-password", code)
+    expect anonymous().send(joining) fails e and e.message == "Someone already has that name."
   })
 }
