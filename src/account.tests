@@ -109,3 +109,67 @@ test "nobody joins as a second Ann Lee, by adding a space" with scenarios {
     expect anonymous().send(joining) fails e and e.message == "Someone already has that name."
   })
 }
+
+// Whether someone new may have this name, when another member has `taken`.
+fn may_be_called(name: Str, taken: UserName) -> Bool {
+  var db = State {}
+  set_name(edit db, "first", taken)
+  set_name(edit db, "second", UserName.of(name) else return false) catch _ { return false }
+  true
+}
+
+const spaces: [Str] = [" ", "  ", "\t", "\n", "\u{a0}", "\u{2009}", "\u{3000}"]
+
+const unseen: [Str] = [
+  "\u{1}",
+  "\u{ad}",
+  "\u{200b}",
+  "\u{200d}",
+  "\u{200e}",
+  "\u{3164}",
+  "\u{fe0f}",
+]
+
+// Ways to type a name differently, so that it still reads the same.
+type Disguise = capitals | loose_accents | other_space(u8) | hidden_mark(which: u8, at: u8) | padded
+
+fn disguised(name: Str, disguise: Disguise) -> Text {
+  match disguise {
+    :capitals => unicode.upper(name)
+    :loose_accents => unicode.nfd(name)
+    :other_space(which) => name.replace(" ", spaces[Int(which) % spaces.size])
+    :hidden_mark(which, at) => {
+      start = name.first_bytes(Int(at) % (name.size + 1))
+      "{start}{unseen[Int(which) % unseen.size]}{name[start.size..]}"
+    }
+    :padded => " {name} "
+  }
+}
+
+test "no disguise of a member's name is accepted" (disguises: List<Disguise>) {
+  var name = "Zoë de Wit"
+  for disguise in disguises {
+    name = disguised(name, disguise)
+    expect not may_be_called(name, taken: "Zoë de Wit")
+  }
+}
+
+test "a name is refused if it can't be seen, or would be drawn in another order" {
+  for mark in unseen { expect not may_be_called("{mark} {mark}", taken: "Ann Lee") }
+  for name in ["\u{202e}eeL nnA", "\u{202b}Lee\u{200f} Ann", "\u{2067}Lee\u{200f} Ann\u{2069}"] {
+    expect not may_be_called(name, taken: "Ann Lee")
+  }
+}
+
+test "a name that reads differently is accepted, in any script" {
+  for name in [
+    "Zoe de Wit",
+    "Zoë deWit",
+    "Zoë de Wit 2",
+    "李安",
+    "علی\u{200c}رضا",
+    "👩\u{200d}🔬",
+  ] {
+    expect may_be_called(name, taken: "Zoë de Wit")
+  }
+}
