@@ -10,7 +10,7 @@
 ## Rules that always hold
 Who may see and do what:
 - A visitor sees the rules of the game, and nothing else.
-- A member sees other members' names, and no two have the same one. Only staff see email addresses.
+- A member sees other members' names, and nobody can take one that reads like another's. Case, extra spaces and invisible characters make no difference to that. Only staff see email addresses.
 - A private game is seen only by its host and its players. Any member can watch an open one.
 - Only the host seats other people, orders the seats, opens the table, starts the game or deletes it. A member can take a free seat at an open table, and can leave any table before it starts.
 - Staff and admins look after accounts, and have no special power over games.

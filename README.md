@@ -43,7 +43,8 @@ Of who sees a game:
 ## What's checked at run time
 A change that would break one of these saves nothing.
 - A game has at most four players, and at least two once it has started. Nobody has two seats.
-- No two members have the same name, and a game has at most one rematch.
+- Nobody takes a name that reads like another member's, apart from letters that look alike.
+- A game has at most one rematch.
 
 ## What's only tested
 - That every factor of a board's points is among the primes that it offers. That's tried for every point of every board.

@@ -1,10 +1,10 @@
 // Joining, signing in, and a user's own account.
 import calls
 import error
-import unicode
 import server/backend { Password, Session, User }
 import ../share/joining { anyone_may_join }
 import ./account_mail
+import ./naming
 import ./roles { Role }
 import ./state { database, State }
 
@@ -13,11 +13,12 @@ pub type UserName = state.UserName
 pub fn name_of(db: State, user_id: Str) -> Text { db.names.get(user_id) else "" }
 
 pub fn is_name_free(db: State, name: Str, user_id: Str) -> Bool {
-  (holder_id, _) = db.names.find(it => it.name_key, unicode.name_key(name)) else return true
-  holder_id == user_id
+  db.names.all_with_key(it => it.as_read, naming.as_read(name)).keys().all(id => id == user_id)
 }
 
 pub fn set_name(edit db: State, user_id: Str, name: UserName) {
+  legible_name = if naming.is_legible(name) { some(name) } else { none }
+  _ = error.check_field("name", legible_name, "Type the name again, without hidden characters.")
   free_name = if is_name_free(db, name, user_id) { some(name) } else { none }
   db.names.put(user_id, error.check_field("name", free_name, "Someone already has that name."))
 }

@@ -1,5 +1,6 @@
 // Scenes get their users from `joined`, `signed_in` and `join_by_form`, and from people.tests.
 import test_tabs { BrowserTab, open_tab }
+import unicode
 import server/scenarios {
   Checkpoint, Reply, TestClient, anonymous, as_user, becomes_true, checkpoint, last_as_reply,
 }
@@ -137,7 +138,10 @@ fn disguised(name: Str, disguise: Disguise) -> Text {
   match disguise {
     :capitals => unicode.upper(name)
     :loose_accents => unicode.nfd(name)
-    :other_space(which) => name.replace(" ", spaces[Int(which) % spaces.size])
+    :other_space(which) => {
+      (start, rest) = name.cut(' ')
+      "{start}{spaces[Int(which) % spaces.size]}{rest else ""}"
+    }
     :hidden_mark(which, at) => {
       start = name.first_bytes(Int(at) % (name.size + 1))
       "{start}{unseen[Int(which) % unseen.size]}{name[start.size..]}"

@@ -44,7 +44,7 @@ export query open_games(user: User, db: State) -> List<GameView> {
 export query find_members(user: User, request: Request, id: Text, text: Text) -> List<NamedPlayer> {
   matches = database.read(request, db => {
     game = access.hosted_table(db, user, id)
-    everyone = db.names.all_by(it => it.name_key).to_list()
+    everyone = db.names.all_by(it => it.as_read).to_list()
     everyone.filter(((member_id, name)) => {
       text_search.contains(name, text) and game.seat_of(member_id) is none
     })

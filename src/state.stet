@@ -1,11 +1,11 @@
 // What the server saves, and the rules that it follows. Rows are held in memory, and each change is
 // synced to a log on disk before the reply is sent.
-import unicode
 import server/members
 import server/private_rows { Private }
 import server/saved_state
 import server/store
 import ./game { Game }
+import ./naming
 import ./roles { Role }
 import ./rules { Change }
 
@@ -21,11 +21,12 @@ pub type State {
   pub games: Games = store.Table(),
 }
 
-pub data NameIndexes { name_key: store.Index<Text> }
+pub data NameIndexes { as_read: store.Index<Text> }
 
-// Hosts seat people by name, so no two may have the same one.
+// A rule keeps new names apart. With `add_unique`, the server wouldn't start on any saved ones that
+// read alike.
 pub NameIndexes is store.Indexes<Text, UserName> {
-  fn add_keys(edit self, _id: Text, name: UserName) { @name_key.add_unique(unicode.name_key(name)) }
+  fn add_keys(edit self, _id: Text, name: UserName) { @as_read.add(naming.as_read(name)) }
 }
 
 pub type Games = store.Table<Text, Private<Game>, store.InMemory, GameIndexes>
@@ -93,6 +94,14 @@ pub State is saved_state.Stored {
       only_own_name or tx.role >= Role.staff.rank(),
     )
     proved require kept_names
+
+    is_distinct = names.all_new_values(
+      before.names,
+      name => name,
+      name => naming.is_legible(name)
+        and names.count_by(it => it.as_read, naming.as_read(name)) == 1,
+    )
+    tx.guard_rule("a new name can be read, and doesn't read like another", is_distinct)
 
     same_host = all_games(before.games, games, tx, change => change.keeps_its_host())
     kept_host = tx.keeps_rule("whoever sets up a game hosts it, and its board is fixed", same_host)

@@ -46,6 +46,18 @@ test "only staff can set someone else's name" {
   expect passes("bo", State {}, named, role: Role.staff.rank())
 }
 
+test "a new name doesn't read like another, though two that were saved earlier may" {
+  var named = State {}
+  named.names.put("ann", "Ann Lee")
+  var alike = copy named
+  alike.names.put("bo", each("Ann Lee", "ann  lee", "\u{202e}eeL nnA"))
+  expect not passes("bo", named, alike)
+
+  var later = copy alike
+  later.names.put("cy", "Cy")
+  expect passes("cy", alike, later)
+}
+
 test "whoever sets up a game hosts it, and its board is fixed" {
   expect is_allowed("ann", none, table()) and not is_allowed("bo", none, table())
   expect not is_allowed("ann", table(), Game { ..table(), host_id: "bo" })
