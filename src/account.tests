@@ -111,6 +111,13 @@ test "nobody joins as a second Ann Lee, by adding a space" with scenarios {
   })
 }
 
+test "nobody is called You, since the players that they beat would read 'You won'" with scenarios {
+  play(() => {
+    inviting = Server.people.invite("You", "you@example.com", :member)
+    expect signed_in("admin").send(inviting) fails e and e.field == "name"
+  })
+}
+
 // Whether someone new may have this name, when another member has `taken`.
 fn may_be_called(name: Str, taken: UserName) -> Bool {
   var db = State {}
