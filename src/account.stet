@@ -13,7 +13,8 @@ pub type UserName = state.UserName
 pub fn name_of(db: State, user_id: Str) -> Text { db.names.get(user_id) else "" }
 
 pub fn is_name_free(db: State, name: Str, user_id: Str) -> Bool {
-  db.names.all_with_key(it => it.as_read, naming.as_read(name)).keys().all(id => id == user_id)
+  holders = db.names.all_with_key(it => it.as_read, naming.as_read(name)).keys()
+  holders.all(id => id == user_id) and not naming.is_reserved(name)
 }
 
 pub fn set_name(edit db: State, user_id: Str, name: UserName) {

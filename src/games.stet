@@ -6,6 +6,7 @@ import ../share/play { Play }
 import ./access
 import ./account
 import ./game { Game, Player }
+import ./naming
 import ./state { State }
 
 pub data NamedPlayer { player: Player, name: Text }
@@ -46,7 +47,7 @@ pub fn view_of(db: State, user: User, id: Str, game: Game) -> GameView {
 
 fn name_of(db: State, player: Player) -> Text {
   match player {
-    :member(id) => db.names.get(id) else "A former member"  // Their invitation was withdrawn.
+    :member(id) => db.names.get(id) else naming.former_member  // Their invitation was withdrawn.
     :computer(computer) => computer.label
   }
 }

@@ -1,5 +1,8 @@
 // Names as people read them. Hosts seat members by name, so it's this that has to tell them apart.
 import unicode
+import ../share/computers { Computer }
+
+pub const former_member = "A former member"
 
 // What's left of a name without its case, its invisible characters and its extra spaces. Letters
 // of different alphabets still differ, even if they look alike.
@@ -21,4 +24,12 @@ pub fn is_legible(name: Str) -> Bool {
   }
 
   not as_read(name).is_empty()
+}
+
+// The page puts these where a member's name would go, as in "You won".
+pub fn is_reserved(name: Str) -> Bool {
+  wanted = as_read(name)
+  wanted == as_read("You")
+    or wanted == as_read(former_member)
+    or Computer.all.any(computer => wanted == as_read(computer.label))
 }

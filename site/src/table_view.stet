@@ -70,7 +70,7 @@ view Seats(game: GameView) {
   }
 }
 
-// A member may share a name with a computer, but not a key.
+// Names that were saved by an earlier release may be shared, but keys never are.
 fn key_of(seated: NamedPlayer) -> Text {
   match seated.player {
     :member(id) => id
