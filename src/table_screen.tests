@@ -106,3 +106,20 @@ test "a host deletes a table, once they've confirmed it" {
     expect tab.address() == "/" and ann.send(Server.lobby.unfinished()).is_empty()
   })
 }
+
+test "a host who types a member's whole name seats that member" {
+  play(() => {
+    ann = joined("ann")
+    for name in [
+      "Ahmed", "Alfred", "Alfredo", "Bedelia", "Benedict", "Cedric", "Creed", "Dede", "Ed",
+    ] {
+      _ = joined(name)
+    }
+
+    id = open_table(ann, [])
+    tab = ann.open_tab("/games/{id}")
+    tab.type("Seat a member", "Ed")
+    tab.press("enter")
+    expect names_at(ann, id) == ["ann", "Ed"]
+  })
+}
