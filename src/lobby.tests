@@ -1,5 +1,6 @@
+import unicode
 import server/scenarios { TestClient, wait }
-import ./account { joined, signed_in }
+import ./account { UserName, joined, signed_in }
 import ./helpers { open_table, small_board, started_game }
 import ./main { play }
 import ./people { invited }
@@ -55,5 +56,34 @@ test "a host isn't offered someone who is seated, or has been disabled" {
     expect suggested(ann, id, "ANN") == ["annie", "Hanna"]
     signed_in("admin").send(Server.people.set_disabled(leaver_id, true))
     expect suggested(ann, id, "") == ["Admin", "Hanna"]
+  })
+}
+
+test "any member is the first to be offered for their own name, whoever else has joined" {
+  play(() => {
+    // Each short name is inside many others, and some differ only by an accent.
+    letters: [Str] = ["b", "á", "a"]
+    var names = List<Text>()
+    for first in letters {
+      names.push(first)
+      for second in letters {
+        names.extend(["{first}{second}", " {first}  {second}"])
+        for third in letters { names.push("{first}{second}{third}") }
+      }
+    }
+
+    (admin, host) = (signed_in("admin"), joined("host"))
+    for i, name in names {
+      valid_name = UserName.of(name) else panic("that's short enough")
+      admin.send(Server.people.invite(valid_name, "n{i}@example.com", :member))
+    }
+
+    id = open_table(host, [])
+    for name in names {
+      as_drawn = unicode.words(name).join(" ")
+      for typed in [copy as_drawn, unicode.upper(as_drawn), "{as_drawn} "] {
+        expect suggested(host, id, typed).first() == name
+      }
+    }
   })
 }
