@@ -30,6 +30,7 @@ The game:
 
 ## Other rules that a player would notice
 - A name has at most 30 characters, and a game's name 60. Nobody can take a computer's name, "You" or "A former member".
+- A host who searches for a member is offered eight at most, and first the one whose whole name they typed.
 - A host can seat a member without asking. No mail is sent about games, so players find their turns on the first screen.
 - A board is a square or a disc around 0, or the square's upper right quarter. It reaches 4 to 9 steps from 0.
 - Turns go round the seats in order, and nobody can pass. So the first seats may get one more prime than the last.

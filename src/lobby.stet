@@ -4,7 +4,8 @@ import server/backend { Request, User }
 import ./access
 import ./games
 import ./games { GameView, NamedPlayer }
-import ./state { database, State }
+import ./naming
+import ./state { database, State, UserName }
 
 const page_size = 12
 const max_suggestions = 8
@@ -44,10 +45,7 @@ export query open_games(user: User, db: State) -> List<GameView> {
 export query find_members(user: User, request: Request, id: Text, text: Text) -> List<NamedPlayer> {
   matches = database.read(request, db => {
     game = access.hosted_table(db, user, id)
-    everyone = db.names.all_by(it => it.as_read).to_list()
-    everyone.filter(((member_id, name)) => {
-      text_search.contains(name, text) and game.seat_of(member_id) is none
-    })
+    named_like(db, text).filter(((member_id, _)) => game.seat_of(member_id) is none)
   })
 
   var found = List<NamedPlayer>()
@@ -59,4 +57,14 @@ export query find_members(user: User, request: Request, id: Text, text: Text) ->
   }
 
   found
+}
+
+// Ids and names, in the order of the names. But whoever has just that name is first, since Enter
+// seats the first, and only a few are shown.
+fn named_like(db: State, text: Str) -> List<(Text, UserName)> {
+  typed = naming.as_read(text)
+  everyone = db.names.all_by(it => it.as_read).to_list()
+  everyone
+    .filter(((_, name)) => text_search.contains(naming.as_read(name), typed))
+    .sorted_by(((_, name)) => naming.as_read(name) != typed)
 }
