@@ -3,52 +3,11 @@
 
 The server is killed halfway, and the game has to go on from where it was.
 """
-import http.cookiejar
 import json
-import os
-import subprocess
-import time
-import urllib.request
-import uuid
 
-URL = os.environ["URL"]
-EMAIL, PASSWORD = "admin@example.com", str(uuid.uuid4())
+from built_server import EMAIL, PASSWORD, call, pause, start_server, wait_until_serving
+
 PRIME_COUNT = 27
-deadline = time.monotonic() + 150
-browser = urllib.request.build_opener(
-    urllib.request.ProxyHandler({}),
-    urllib.request.HTTPCookieProcessor(http.cookiejar.CookieJar()),
-)
-
-
-def pause():
-    assert time.monotonic() < deadline, "the game has stalled"
-    time.sleep(0.1)
-
-
-def start_server():
-    settings = {"ADMIN_EMAIL": EMAIL, "ADMIN_PASSWORD": PASSWORD}
-    return subprocess.Popen([os.environ["PROGRAM"]], env=os.environ | settings)
-
-
-def wait_until_serving():
-    while True:
-        try:
-            return browser.open(f"{URL}/healthz", timeout=10)
-        except OSError:
-            pause()
-
-
-def call(export, **arguments):
-    headers = {
-        "content-type": "application/json",
-        "origin": URL,
-        "idempotency-key": str(uuid.uuid4()),
-    }
-    request = urllib.request.Request(
-        f"{URL}/_calls/{export}", json.dumps(arguments).encode(), headers
-    )
-    return json.loads(browser.open(request, timeout=30).read() or "null")
 
 
 def start_game():
