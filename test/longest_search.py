@@ -1,0 +1,23 @@
+#!/usr/bin/env python3
+"""Searches 2,000 members for the longest text that a request can hold, on the built server."""
+import time
+
+from built_server import EMAIL, PASSWORD, call, start_server, wait_until_serving
+
+server = start_server()
+try:
+    wait_until_serving()
+    call("account/sign_in", email=EMAIL, password=PASSWORD)
+    for number in range(2000):
+        call("people/invite", name=f"Member {number}", email=f"m{number}@example.com", role="member")
+    table = call("hosting/create", title="Crowd", board={"shape": "square", "reach": 4})
+
+    for text, names in [("Member 1999", ["Member 1999"]), ("é" * 300_000, [])]:
+        began = time.monotonic()
+        found = call("lobby/find_members", id=table, text=text)
+        seconds = time.monotonic() - began
+        assert [member["name"] for member in found] == names
+        assert seconds < 3, f"a search for {len(text)} characters took {seconds:.1f} s"
+finally:
+    server.kill()
+    server.wait()
