@@ -10,6 +10,10 @@ import ./state { database, State, UserName }
 const page_size = 12
 const max_suggestions = 8
 
+// A search's cost is its size times the number of members. This has room for any name, even with
+// each accent typed as a character of its own.
+type Search = Text where it.size <= 500
+
 // The games that the user hosts or plays in, until they're over. The newest is first.
 export query unfinished(user: User, db: State) -> List<GameView> {
   ids = db.games.all_with_key(it => it.unfinished_by_member, user.id).reversed().keys()
@@ -61,8 +65,8 @@ export query find_members(user: User, request: Request, id: Text, text: Text) ->
 
 // Ids and names, in the order of the names. But whoever has just that name is first, since Enter
 // seats the first, and only a few are shown.
-fn named_like(db: State, text: Str) -> List<(Text, UserName)> {
-  typed = naming.as_read(text)
+fn named_like(db: State, search: Search) -> List<(Text, UserName)> {
+  typed = naming.as_read(search)
   everyone = db.names.all_by(it => it.as_read).to_list()
   everyone
     .filter(((_, name)) => text_search.contains(naming.as_read(name), typed))
