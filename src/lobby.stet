@@ -49,7 +49,8 @@ export query open_games(user: User, db: State) -> List<GameView> {
 export query find_members(user: User, request: Request, id: Text, text: Text) -> List<NamedPlayer> {
   matches = database.read(request, db => {
     game = access.hosted_table(db, user, id)
-    named_like(db, text).filter(((member_id, _)) => game.seat_of(member_id) is none)
+    search = Search.of(text) else return []
+    named_like(db, search).filter(((member_id, _)) => game.seat_of(member_id) is none)
   })
 
   var found = List<NamedPlayer>()
@@ -67,8 +68,9 @@ export query find_members(user: User, request: Request, id: Text, text: Text) ->
 // seats the first, and only a few are shown.
 fn named_like(db: State, search: Search) -> List<(Text, UserName)> {
   typed = naming.as_read(search)
+  folded = text_search.fold(typed)
   everyone = db.names.all_by(it => it.as_read).to_list()
   everyone
-    .filter(((_, name)) => text_search.contains(naming.as_read(name), typed))
+    .filter(((_, name)) => text_search.fold(naming.as_read(name)).contains(folded))
     .sorted_by(((_, name)) => naming.as_read(name) != typed)
 }

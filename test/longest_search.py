@@ -12,7 +12,9 @@ try:
         call("people/invite", name=f"Member {number}", email=f"m{number}@example.com", role="member")
     table = call("hosting/create", title="Crowd", board={"shape": "square", "reach": 4})
 
-    for text, names in [("Member 1999", ["Member 1999"]), ("é" * 300_000, [])]:
+    # U+FDFA is read as 18 characters, so that's the most work among the searches that are run.
+    searches = [("Member 1999", ["Member 1999"]), ("\ufdfa" * 166, []), ("é" * 300_000, [])]
+    for text, names in searches:
         began = time.monotonic()
         found = call("lobby/find_members", id=table, text=text)
         seconds = time.monotonic() - began
