@@ -168,7 +168,7 @@ test "a player looks back at an earlier board, and can't claim from there" {
     tab = bo.open_tab("/games/{id}")
     expect tab.texts(css(".history button")) == ["1 + i", "2 + i", "3 + 2i"]
     expect tab.texts(css(".history .seat-1")) == ["2 + i"]
-    expect tab.texts(css(".scores [aria-current=true] strong")) == ["bo (you)"]
+    expect marked_to_move(tab) == ["bo (you)"]
     expect scores(tab) == ["5", "1"] and tab.count(css("#point_3_2.latest")) == 1
 
     tab.click("Claim 1: ann took 1 + i")
@@ -180,6 +180,23 @@ test "a player looks back at an earlier board, and can't claim from there" {
 
     // The preview is back too. Taking 3 would tie 3 + 3i, which is in Ann's region.
     expect tab.is_visible("Claim 3") and scores(tab) == ["5 → 4", "1"]
+  })
+}
+
+fn marked_to_move(tab: BrowserTab) -> List<Text> {
+  tab.texts(css(".scores [aria-current=true] strong"))
+}
+
+test "an earlier board doesn't give the turn to someone who had resigned" {
+  play(() => {
+    (ann, bo, cy) = (joined("ann"), joined("bo"), joined("cy"))
+    id = started_game(ann, [copy bo, copy cy])
+    bo.send(Server.playing.resign(id))
+    claim_point(ann, id, 1, 1)
+    claim_point(cy, id, 2, 1)
+    tab = ann.open_tab("/games/{id}")
+    tab.click("Claim 1: ann took 1 + i")
+    expect marked_to_move(tab) == ["cy"]
   })
 }
 
