@@ -5,7 +5,9 @@ import ../share/board { Board }
 import ../share/computers { Computer }
 import ./account { UserName, joined, signed_in }
 import ./board_screen { cell, explanation, picture }
-import ./helpers { claim_count, claim_point, open_table, small_board, start_game, started_game }
+import ./helpers {
+  claim_count, claim_point, open_table, shown, small_board, start_game, started_game,
+}
 import ./hosting
 import ./lobby
 import ./main { play }
@@ -197,6 +199,31 @@ test "an earlier board doesn't give the turn to someone who had resigned" {
     tab = ann.open_tab("/games/{id}")
     tab.click("Claim 1: ann took 1 + i")
     expect marked_to_move(tab) == ["cy"]
+  })
+}
+
+test "each earlier board marks the player who moved next, whoever resigns and whenever" {
+  (leaver, leaves_at) = (each(0..3), each(0..4))
+  play(() => {
+    names: List<Text> = ["ann", "bo", "cy"]
+    players = names.map(name => joined(name))
+    id = started_game(players[0], players[1..])
+    var movers = List<Text>()
+    for count, prime in small_board.primes() {
+      if count == leaves_at { players[leaver].send(Server.playing.resign(id)) }
+      seat = shown(players[0], id).play?.turn() else panic("there's a prime left")
+      claim_point(players[seat], id, prime.re, prime.im)
+      movers.push(names[seat])
+    }
+
+    tab = joined("di").open_tab("/games/{id}")
+    for count in 1..movers.size {
+      tab.click(css(".history button:nth-child({count})"))
+      expect marked_to_move(tab) == [copy movers[count]]
+    }
+
+    tab.click("Back to now")
+    expect marked_to_move(tab).is_empty()
   })
 }
 
