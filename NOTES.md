@@ -36,6 +36,7 @@ The game:
 - Turns go round the seats in order, and nobody can pass. So the first seats may get one more prime than the last.
 - A claim is refused if another was made since the player's screen was drawn, and a start is refused if the seats have changed.
 - A player who resigns is skipped and can't win. Their primes stay theirs.
+- Looking back at an earlier board shows who moved next, and not who had resigned by then.
 - After three days without a move, the host or any other player who's still in the game can resign the one whose turn it is. The host can even after resigning.
 - The host needn't play, and can seat computer players, which move about a second after their turn comes.
 - A practice game is against one computer, on the 11 × 11 square with 1 + i wild, and the member opens.

@@ -17,6 +17,7 @@ pub view MatchView(game: GameView, play: Play) {
   var chosen: Gaussian? = none
   var replayed: Int? = none
   live shown = if @replayed is some(count) { rewound(play, count) } else { play }
+  live turn = if @replayed is some(count) { some(play.claims[count].seat) } else { play.turn() }
   live position = status.position_in(game, @shown)
   live preview = if @replayed is none { preview_of(game, play, @position, @chosen) } else { none }
   live headline = status.headline(game, status.position_in(game, play))
@@ -28,7 +29,7 @@ pub view MatchView(game: GameView, play: Play) {
         <h1>{game.title}</h1>
         <p role="status" class="headline" class.mine={status.is_my_turn(game)}>{@headline}</p>
       </hgroup>
-      <Scoreboard play={@shown} position={@position} preview={@preview} my_seat={game.my_seat}/>
+      <Scoreboard play={@shown} position={@position} preview={@preview} turn={@turn} my_seat={game.my_seat}/>
     </div>
     <div class="map">
       <BoardView
@@ -65,7 +66,7 @@ pub view MatchView(game: GameView, play: Play) {
   </main>
 }
 
-// Resignations aren't dated, so an earlier position has none.
+// Resignations aren't dated, so an earlier position has none. That makes its `turn` unreliable.
 fn rewound(play: Play, count: Int) -> Play {
   Play { ..play, claims: play.claims[..count], resigned: [] }
 }
