@@ -1,6 +1,6 @@
 // How a saved game may change. `State.rules` asks each of these about every change to a game. They
 // don't use the mutations' helpers, so that one slip can't get into both. The exceptions are
-// `Play.turn` and `Board.primes`, whose claims say exactly what they return.
+// `Play.turn`, `Play.is_over` and `Board.primes`, whose claims say exactly what they return.
 import ../share/gaussian { are_rotations }
 import ../share/ownership { Seat }
 import ../share/play { Claim }
@@ -19,10 +19,10 @@ pub fn Change.keeps_its_host(self) -> Bool {
 // Anyone but the host may only take the last seat, or give up their own.
 pub fn Change.is_seated_by_host(self) -> Bool {
   before = @before else return true
-  if before.has_started() or before.host_id == @user_id { return true }
+  if before.play is not none or before.host_id == @user_id { return true }
   after = @after else return false
   user = Player.member(@user_id)
-  not after.has_started()
+  after.play is none
     and after.is_open == before.is_open
     and (before.is_open or before.players.has(user))
     and (after.players == before.players
@@ -89,7 +89,7 @@ pub fn Change.times_each_turn(self) -> Bool {
 
 pub fn Change.leaves_a_finished_game(self) -> Bool {
   before = @before else return true
-  not before.is_over() or @after == before
+  before.play?.is_over() != true or @after == before
 }
 
 fn Change.was_turn_of(self, seat: Seat) -> Bool {
