@@ -87,3 +87,17 @@ test "any member is the first to be offered for their own name, whoever else has
     }
   })
 }
+
+// privacy.stet proves this of the other calls that take a game's id.
+test "a stranger who searches at a private table is answered as if it weren't there" {
+  play(() => {
+    (ann, bo) = (joined("ann"), joined("bo"))
+    id = ann.send(Server.hosting.create("Private", small_board))
+    searching = Server.lobby.find_members(id, each("", "ann", "a".repeat(501)))
+    if_there = bo.post_call(searching)
+    ann.send(Server.hosting.delete(id))
+    if_missing = bo.post_call(searching)
+    expect if_there.status() == 404 and if_missing.status() == 404
+    expect if_there.body == if_missing.body
+  })
+}
