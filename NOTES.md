@@ -7,6 +7,16 @@
 - **Does "the most" mean more than half?** Here it means more than any other player. A factor that nobody has claimed counts for nobody.
 - **When does a game end?** Here, when every prime is claimed, or when all but one player have resigned. Players who are level on the best score share the win.
 
+The review tried each of these, and each can hurt a member. They need the owner's answer before the app is opened to strangers.
+- **Should there be a limit on finished games?** Only unfinished ones are limited, and a started game is never deleted. One account made 400 a second by resigning practice games, so it could fill the server's memory and stop everyone's moves. A daily limit for each member would prevent that.
+- **Should a member have to accept a seat?** A host can seat anyone and start at once, and three days later record a loss for them. That can be repeated, and there's no way to block a host or hide a game.
+- **Should names be kept to one alphabet?** "Ann" with a Cyrillic А, or "AIf" with a capital I, passes for Ann or Alf, so a host may seat the wrong person at a private game. Nor can a name be changed, so any that were saved before today's rules stay.
+- **Should one player be able to use up the rematch?** Whoever asks first can unseat the others and make it private. They then can't have one, and are told that it exists. They can still host a new game.
+- **Should a host who has resigned still drop idle players?** It lets them decide a game in which the other player was willing to wait. But without it, an abandoned game would count toward their 20 for good.
+- **Should an outage count toward the three days?** It does, so after a long one, a player can be dropped who had no chance to move.
+- **Should a game start with someone who can't sign in?** A member who has been disabled, or whose invitation was withdrawn, keeps their seat and gets one at a rematch. The others then wait three days to drop them. Nothing shows that a player is disabled.
+- **Should tables with free seats be listed first?** The first screen has just the 12 open games that were active last. So games in progress, or one member's tables, can push out a table that's waiting, which then needs its link.
+
 ## Rules that always hold
 Who may see and do what:
 - A visitor sees the rules of the game, and nothing else.

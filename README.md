@@ -13,42 +13,44 @@ It's a web page and its server, written in Stet. The tests need Node 22.15 or la
     stet release        # writes a release of the server, with the page in it, to out/
 
 ## What's proved
-The proofs are about calls that return, and take the store's word for how it saves rows.
+The proofs trust the store to save what it's given, and the sign-in to say who is asking. They don't rule out a request that panics, which saves nothing, or one that never ends.
 
-Of every change that the server can make (src/rules.stet). These are checked at each change too, but not on rows that another release saved.
-- A claim is made only by the player whose turn it is, or by the server for a computer, and is never taken back.
-- A game is dealt just its own board's primes, and keeps them. Only those are claimed, and none is if it or one of its rotations has been.
-- Only the host seats other people, orders the seats, opens a table, starts a game or deletes it. A game's board never changes. Once it has started, nor do its seats or who may watch it, and it's never deleted.
-- Nobody is made to resign until their turn has lasted three days by the server's clock, and then only by the host or a player who's still in. A turn is timed from the change that began it, and nothing moves that time.
+Of every change that the server can make (src/rules.stet). These are also checked at each change, but not on what another release saved.
+- Only the player whose turn it is can claim, and only the server claims for a computer. A claim is never taken back.
+- Only the primes of a game's own board can be claimed, each once, together with its rotations.
+- Only the host seats other people, orders the seats, opens a table, starts a game or deletes it.
+- A game's board never changes. Once it has started, nor do its seats or who may watch it, and it's never deleted.
+- Nobody is made to resign until their turn has lasted three days by the server's clock, and then only by the host or a player who's still in. Nothing restarts or shortens a turn's time.
 - A finished game never changes.
 - Only staff can set someone else's name.
 
 Of a fair request (src/acceptance.stet):
 - A claim of a free prime, made in turn from a screen that's up to date, is accepted, and that prime is the one that's saved.
-- So are resigning, dropping an idle player, taking a free seat at an open table, leaving a table, and the host's starting a game with two or more players. Each has its effect.
+- A player can resign, drop an idle player, take a free seat at an open table, or leave a table. A host can start a game that has two or more players.
 
-Of the game's arithmetic (share/):
-- A board has just the points of its shape. It offers each of its primes once, in its upright rotation, apart from a wild 1 + i.
-- Every point of a board but 0 has a list of factors, which are prime and multiply back to it, allowing for rotation. That list is both what decides its owner and what the page's position gives out for it (site/src/position.stet).
-- A point belongs to the one player who holds more of its factors than any other does, counting repeats, and otherwise to nobody. The primes that a player holds are those that they claimed.
-- A score is the size of a connected region that has only that player's points, so a tied point connects nothing. They have no larger one.
-- The turn goes to the next seat after the last claim's, passing over just those who have resigned. Nobody moves twice in a row.
-- A game ends just when every prime is claimed, or fewer than two players are still in.
-- The winners are just those players who haven't resigned and have the best score among them.
+Of the game's arithmetic (share/). How the page shows these answers is only tested.
+- A board has just the points of its shape. It offers each of its primes once, apart from a wild 1 + i.
+- Every point but 0 has a list of factors, which are prime and multiply back to it, allowing for rotation. That same list decides its owner.
+- A point belongs to the one player who has claimed more of its factors than any other has, counting repeats, and otherwise to nobody.
+- A score is the size of the player's largest connected region. A region has only that player's points, so a tied point connects nothing.
+- Turns go round the seats, skipping only those who have resigned. Nobody moves twice in a row.
+- A game ends when every prime is claimed, or fewer than two players are still in, and never sooner.
+- The winners are the players with the best score, among those who haven't resigned.
 
 Of who sees a game:
-- Games are private rows. The one function that opens them for a member does so just for the host, a player, or a game that's open. The only other readers are the store's rules and indexes, and the job that moves for a computer.
-- A stranger who asks for a private game, or tries to change it, gets the refusal that they'd get if it weren't there (src/privacy.stet). That covers the calls listed in that file, which are all that take a game's id but `find_members`. It says nothing of timing.
+- A game is opened for a member only if they host it, play in it, or it's open. The server also reads games to keep its lists and to move for computers. That those give nothing away is only tested.
+- A stranger who asks for a private game, or tries to change it, gets the refusal that they'd get if it weren't there (src/privacy.stet). For the search for members to seat, that's only tested. Nothing is proved about how long a refusal takes.
 
 ## What's checked at run time
 A change that would break one of these saves nothing.
 - A game has at most four players, and at least two once it has started. Nobody has two seats.
-- Nobody takes a name that reads like another member's, apart from letters that look alike.
+- Nobody takes a name that differs from another member's only in case, extra spaces or invisible characters.
 - A game has at most one rematch.
 
 ## What's only tested
 - That every factor of a board's points is among the primes that it offers. That's tried for every point of every board.
 - That the server accepts the other fair requests, words its refusals well, and copes with races, lost replies, crashes and restarts.
+- That a host finds a member by their name, and that nobody takes a computer's name.
 - The limit of 20 games, and how a rematch or a practice game is set up.
 - That a visitor is refused, and that no list or other reply gives away a private game, its moves, or an email address.
 - That a computer always finds a move, and how well it plays.
@@ -57,7 +59,7 @@ A change that would break one of these saves nothing.
 
 ## Finding your way
 - share/ has the game itself, from gaussian.stet up to play.stet. The server and the page both use it.
-- src/ is the server. state.stet has what it saves, rules.stet how that may change, and access.stet who may do what. acceptance.stet and privacy.stet are proofs, which nothing calls. The files named `*_screen.tests` test the page against it.
+- src/ is the server. state.stet has what it saves, rules.stet how that may change, access.stet who may do what, and naming.stet which names count as the same. acceptance.stet and privacy.stet are proofs, which nothing calls. The files named `*_screen.tests` test the page against it.
 - site/ is the page, which starts in site/src/app.stet.
 - Anyone can join, with a code that's mailed to their address, unless share/joining.stet says otherwise. Staff can invite members and disable them. Admins give roles, and can demote or disable each other.
 
