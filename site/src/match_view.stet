@@ -29,7 +29,13 @@ pub view MatchView(game: GameView, play: Play) {
         <h1>{game.title}</h1>
         <p role="status" class="headline" class.mine={status.is_my_turn(game)}>{@headline}</p>
       </hgroup>
-      <Scoreboard play={@shown} position={@position} preview={@preview} turn={@turn} my_seat={game.my_seat}/>
+      <Scoreboard
+        play={@shown}
+        position={@position}
+        preview={@preview}
+        turn={@turn}
+        my_seat={game.my_seat}
+      />
     </div>
     <div class="map">
       <BoardView

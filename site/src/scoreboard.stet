@@ -4,17 +4,19 @@ import ../../share/ownership { Seat }
 import ../../share/play { Play }
 import ./position { Position }
 
-pub view Scoreboard(play: Play, position: Position, preview: Position?, turn: Seat?, my_seat: Seat?) {
+pub view Scoreboard(
+  play: Play,
+  position: Position,
+  preview: Position?,
+  turn: Seat?,
+  my_seat: Seat?,
+) {
   live winners = if play.is_over() { play.leaders(position.territory) } else { [] }
 
   <ul class="scores" aria-label="Scores">
     for seat in position.seats() {
       score = position.territory.score(seat)
-      <li
-        class="seat-{seat}"
-        class.resigned={not play.is_in(seat)}
-        aria-current={turn == seat}
-      >
+      <li class="seat-{seat}" class.resigned={not play.is_in(seat)} aria-current={turn == seat}>
         <span class="token"></span>
         <div class="player">
           <strong>
