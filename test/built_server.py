@@ -22,7 +22,7 @@ def pause():
 
 
 def start_server():
-    settings = {"ADMIN_EMAIL": EMAIL, "ADMIN_PASSWORD": PASSWORD}
+    settings = {"ADMIN_EMAIL": EMAIL, "ADMIN_PASSWORD": PASSWORD, "SMTP": "log"}
     return subprocess.Popen([os.environ["PROGRAM"]], env=os.environ | settings)
 
 
