@@ -2,25 +2,18 @@
 
 ## Open questions
 - **Should 1 + i be claimable?** It divides half of the board. By the spec's rules, whoever opens takes it and wins: with perfect play by two on the 11 × 11 square, 15 to 1. If nobody may claim it, that's 5 to 3. The spec's rules are the default, and a host can choose the house rule "1 + i stays wild". The owner may want that as the default.
-- **Do points that touch at a corner connect?** Here they don't. Only the four points at a distance of 1 do.
-- **Who owns 0?** Every prime divides it without end, so here nobody does. Nor does anyone own 1, i, −1 or −i, which have no prime factors.
-- **Does "the most" mean more than half?** Here it means more than any other player. A factor that nobody has claimed counts for nobody.
-- **When does a game end?** Here, when every prime is claimed, or when all but one player have resigned. Players who are level on the best score share the win.
+- **Should level scores be settled?** Here, players who are level on the best score share the win.
 
 The review tried each of these, and each can hurt a member. They need the owner's answer before the app is opened to strangers.
 - **Should there be a limit on finished games?** Only unfinished ones are limited, and a started game is never deleted. One account made 400 a second by resigning practice games, so it could fill the server's memory and stop everyone's moves. A daily limit for each member would prevent that.
 - **Should a member have to accept a seat?** A host can seat anyone and start at once, and three days later record a loss for them. That can be repeated, and there's no way to block a host or hide a game.
-- **Should names be kept to one alphabet?** "Ann" with a Cyrillic А, or "AIf" with a capital I, passes for Ann or Alf, so a host may seat the wrong person at a private game. Nor can a name be changed, so any that were saved before today's rules stay.
-- **Should one player be able to use up the rematch?** Whoever asks first can unseat the others and make it private. They then can't have one, and are told that it exists. They can still host a new game.
-- **Should a host who has resigned still drop idle players?** It lets them decide a game in which the other player was willing to wait. But without it, an abandoned game would count toward their 20 for good.
-- **Should an outage count toward the three days?** It does, so after a long one, a player can be dropped who had no chance to move.
 - **Should a game start with someone who can't sign in?** A member who has been disabled, or whose invitation was withdrawn, keeps their seat and gets one at a rematch. The others then wait three days to drop them. Nothing shows that a player is disabled.
 - **Should tables with free seats be listed first?** The first screen has just the 12 open games that were active last. So games in progress, or one member's tables, can push out a table that's waiting, which then needs its link.
 
 ## Rules that always hold
 Who may see and do what:
 - A visitor sees the rules of the game, and nothing else.
-- A member sees other members' names, and nobody can take one that reads like another's. Case, extra spaces and invisible characters make no difference to that. Only staff see email addresses.
+- A member sees other members' names, and nobody can take one that reads like another's. Case, extra spaces and invisible characters make no difference to that, but letters that only look alike make different names. Only staff see email addresses.
 - A private game is seen only by its host and its players. Any member can watch an open one.
 - Only the host seats other people, orders the seats, opens the table, starts the game or deletes it. A member can take a free seat at an open table, and can leave any table before it starts.
 - Staff and admins look after accounts, and have no special power over games.
@@ -32,10 +25,12 @@ The game:
 - Players claim only on their own turn, one prime at a time, and only for themselves.
 - A prime and its quarter-turn rotations are claimed together, once. A claim is never taken back.
 - A point's listed factors multiply back to it, allowing for rotation.
-- A point belongs to whoever holds the most of its prime factors, counting repeats.
+- A point belongs to whoever holds more of its prime factors than any other player does, counting repeats. A factor that nobody has claimed counts for nobody.
+- Nobody owns 0, 1, i, −1 or −i.
 - A tied point belongs to nobody and connects nothing.
-- A player's score is the size of their largest connected region.
-- Nobody is made to resign, unless they've kept the others waiting for three days. That's counted from when their turn began, and someone else's resigning doesn't restart it.
+- A player's score is the size of their largest connected region. Only sides connect, and corners don't.
+- A game ends when every prime is claimed, or when all but one player have resigned.
+- Nobody is made to resign, unless they've kept the others waiting for three days. That's counted from when their turn began, and someone else's resigning doesn't restart it. An outage counts toward it.
 - A finished game never changes.
 
 ## Other rules that a player would notice
@@ -51,4 +46,4 @@ The game:
 - The host needn't play, and can seat computer players, which move about a second after their turn comes.
 - A practice game is against one computer, on the 11 × 11 square with 1 + i wild, and the member opens.
 - A member can host 20 unfinished games at once.
-- A finished game has at most one rematch, on the same board, with the first player moved to the last seat. Whoever asks for it is its host, and it's open if the first game was. Someone from the first game who has no seat at a private rematch is told that there is one if they ask, and nothing more.
+- A finished game has at most one rematch, on the same board, with the first player moved to the last seat. Whoever asks first is its host, and may change its seats. It's open if the first game was. Someone from the first game who has no seat at a private rematch is told that there is one if they ask, and nothing more.

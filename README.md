@@ -57,6 +57,10 @@ A change that would break one of these saves nothing.
 - Sending a game to the page, and all that the page draws from it: colors, scores, previews, explanations and lists. Each point's written equation is multiplied out, on the largest board.
 - Accounts, which came with Stet's starter. The search for requests that break a rule never gets to set a password, since that takes a mailed code.
 
+## Limits
+- An outage counts toward a turn's three days. After a long one, a player can be dropped who had no chance to move.
+- Letters that only look alike make different names. "Ann" with a Cyrillic А can pass for Ann, so a host may seat the wrong person.
+
 ## Finding your way
 - share/ has the game itself, from gaussian.stet up to play.stet. The server and the page both use it.
 - src/ is the server. state.stet has what it saves, rules.stet how that may change, access.stet who may do what, and naming.stet which names count as the same. acceptance.stet and privacy.stet are proofs, which nothing calls. The files named `*_screen.tests` test the page against it.
