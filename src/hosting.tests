@@ -163,3 +163,13 @@ test "a rematch is only for a finished game's own players" {
     expect ann.send(asking) != again
   })
 }
+
+test "a host can't start a game with a member who was never asked" {
+  play(() => {
+    (ann, (bo, bo_id)) = (joined("ann"), invited("bo"))
+    id = ann.send(Server.hosting.create("Friday", small_board))
+    ann.send(Server.hosting.seat(id, :member(bo_id)))
+    expect start_game(ann, id) fails e and e.message == "Waiting for bo to accept a seat."
+    expect shown(bo, id).play is none
+  })
+}
