@@ -13,6 +13,8 @@ pub type Player = member(Text) | computer(Computer)
 
 // `players` are in the order of their seats, and `play` is none until the game starts. Before
 // that, `turn_began` is when it was set up, and after the last turn, it's when that ended.
+// `accepted` has the ids of the members who have said yes to their seats. The host needn't. It's
+// empty in a game that started before members were asked.
 pub data Game {
   title: Title,
   host_id: Text,
@@ -22,10 +24,12 @@ pub data Game {
   play: Play? = none,
   turn_began: Moment,
   rematch_of: Text? = none,
+  accepted: List<Text> = [],
 }
   where players.size <= max_players
     and players.all(player => players.count(other => other == player) == 1)
     and (play is none or play?.player_count == players.size)
+    and accepted.all(id => players.has(:member(id)))
 
 // The mutations never test that `where`, so nothing else would notice if it were weakened.
 pub proof fn seats_are_fair(game: Game) {
@@ -55,6 +59,16 @@ pub fn Game.advance(edit self, take play: Play, now: Moment) {
 
 pub fn Game.computer_to_move(self) -> Computer? {
   if @players.get(try @play?.turn()) is some(:computer(computer)) { computer } else { none }
+}
+
+// Their acceptance goes with the seat.
+pub fn Game.unseat(edit self, player: Player) {
+  @accepted.retain(id => player != :member(id))
+  @players.retain(other => other != player)
+}
+
+pub fn Game.accept(edit self, user_id: Str) {
+  if not @accepted.has(user_id) { @accepted.push(user_id) }
 }
 
 pub fn Game.is_full(self) -> Bool { @players.size >= max_players }

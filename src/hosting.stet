@@ -55,6 +55,7 @@ export mutation rematch(user: User, edit db: State, edit tx: Tx, id: Text) -> Te
     play: none,
     turn_began: tx.now,
     rematch_of: id,
+    accepted: [],
   }
 
   add_game(edit db, edit tx, game)
@@ -87,7 +88,7 @@ export mutation seat(user: User, edit db: State, id: Text, player: Player) {
 
 export mutation unseat(user: User, edit db: State, id: Text, player: Player) {
   var game = access.hosted_table(db, user, id)
-  game.players.retain(other => other != player)
+  game.unseat(player)
   db.save(id, game)
 }
 
@@ -107,12 +108,13 @@ export mutation reorder(user: User, edit db: State, id: Text, player: Player, ne
 export mutation sit_down(user: User, edit db: State, id: Text) {
   var game = access.table(db, user, id)
   add_player(edit game, :member(user.id))
+  game.accept(user.id)
   db.save(id, game)
 }
 
 export mutation leave(user: User, edit db: State, id: Text) {
   var game = access.table(db, user, id)
-  game.players.retain(other => other != :member(user.id))
+  game.unseat(:member(user.id))
   db.save(id, game)
 }
 

@@ -30,6 +30,24 @@ pub fn Change.is_seated_by_host(self) -> Bool {
       or after.players == before.players.filter(other => other != user))
 }
 
+// A member gives their own acceptance, and it lasts for as long as they have the seat. Game's
+// `where` ends it then.
+pub fn Change.accepts_only_for_oneself(self) -> Bool {
+  after = @after else return true
+  earlier = @before?.accepted else []
+  after.accepted.all(id => id == @user_id or earlier.has(id))
+    and earlier.all(id => after.accepted.has(id) or not after.players.has(:member(id)))
+}
+
+pub fn Change.starts_once_all_accept(self) -> Bool {
+  after = @after else return true
+  if after.play is none or @before?.play is not none { return true }
+  after.players.all(player => match player {
+    :member(id) => id == after.host_id or after.accepted.has(id)
+    :computer(_) => true
+  })
+}
+
 pub fn Change.keeps_its_seats(self) -> Bool {
   before = @before else return true
   was = before.play else return true

@@ -111,6 +111,14 @@ pub State is saved_state.Stored {
     kept_seating = tx.keeps_rule("only the host seats others, starts a game or deletes it", by_host)
     proved require kept_seating
 
+    is_own = all_games(before.games, games, tx, change => change.accepts_only_for_oneself())
+    kept_own = tx.keeps_rule("a member accepts their own seat, until they lose it", is_own)
+    proved require kept_own
+
+    agreed = all_games(before.games, games, tx, change => change.starts_once_all_accept())
+    kept_agreed = tx.keeps_rule("a game starts only once all have accepted their seats", agreed)
+    proved require kept_agreed
+
     same_seats = all_games(before.games, games, tx, change => change.keeps_its_seats())
     kept_seats = tx.keeps_rule("a game that has started keeps its seats", same_seats)
     proved require kept_seats

@@ -7,7 +7,7 @@ import ../share/play { Claim, Play }
 import ./game { Player }
 import ./helpers { small_board }
 
-// Ann hosts this table, and Bo has a seat.
+// Ann hosts this table, and Bo has accepted a seat.
 fn table() -> Game {
   Game {
     title: "Friday",
@@ -15,10 +15,19 @@ fn table() -> Game {
     board: small_board,
     players: [:member("ann"), :member("bo")],
     turn_began: Moment.epoch(),
+    accepted: ["bo"],
   }
 }
 
 fn started() -> Game { Game { ..table(), play: Play(small_board, 2) } }
+
+// Bo hasn't answered yet.
+fn invitation() -> Game { Game { ..table(), accepted: [] } }
+
+// A game that can be started in the change that sets it up, since it has nobody to ask.
+fn practice() -> Game {
+  Game { ..started(), players: [:member("ann"), :computer(:gauss)], accepted: [] }
+}
 
 fn with_game(game: Game?) -> State {
   var state = State {}
@@ -59,7 +68,7 @@ test "a new name doesn't read like another, though two that were saved earlier m
 }
 
 test "whoever sets up a game hosts it, and its board is fixed" {
-  expect is_allowed("ann", none, table()) and not is_allowed("bo", none, table())
+  expect is_allowed("ann", none, invitation()) and not is_allowed("bo", none, invitation())
   expect not is_allowed("ann", table(), Game { ..table(), host_id: "bo" })
   var widened = table()
   widened.board.reach = 9
@@ -85,6 +94,31 @@ test "only the host orders the seats, even a member's own" {
   expect is_allowed("ann", open, cy_first) and not is_allowed("cy", open, cy_first)
 }
 
+test "nobody accepts a seat for someone else" {
+  expect is_allowed("bo", invitation(), table())
+  with_cy = Game { ..invitation(), players: [:member("ann"), :member("bo"), :member("cy")] }
+  expect not is_allowed(each("ann", "cy", ""), with_cy, Game { ..with_cy, accepted: ["bo"] })
+  for before in [none, some(Game { ..invitation(), players: [] })] {
+    expect is_allowed("ann", before, invitation()) and not is_allowed("ann", before, table())
+  }
+}
+
+test "an acceptance lasts for as long as its seat" {
+  expect not is_allowed(each("ann", "bo"), table(), invitation())
+  expect is_allowed("ann", table(), Game { ..invitation(), players: [:member("ann")] })
+}
+
+test "a game starts only once all have accepted their seats" {
+  unasked = Game { ..started(), accepted: [] }
+  expect is_allowed("ann", table(), started()) and is_allowed("ann", none, practice())
+  for before in [none, some(invitation())] {
+    expect not is_allowed("ann", before, unasked) and not is_allowed("ann", before, started())
+  }
+
+  // One that an earlier release started goes on.
+  expect is_allowed("ann", unasked, Game { ..with_claims([(0, 1, 1)]), accepted: [] })
+}
+
 test "a game that has started keeps its seats" {
   swapped = Game { ..started(), players: [:member("bo"), :member("ann")] }
   for after in [some(swapped), some(Game { ..started(), is_open: true }), some(table()), none] {
@@ -94,9 +128,9 @@ test "a game that has started keeps its seats" {
 
 test "a game starts with its own board's primes, and keeps them" {
   for board in [Board { ..small_board, reach: 9 }, Board { ..small_board, has_wild_prime: true }] {
-    misdealt = Game { ..table(), play: Play(board, 2) }
-    for before in [none, some(table()), some(started())] {
-      expect is_allowed("ann", before, started()) and not is_allowed("ann", before, misdealt)
+    misdealt = Game { ..practice(), play: Play(board, 2) }
+    for before in [none, some(Game { ..practice(), play: none }), some(practice())] {
+      expect is_allowed("ann", before, practice()) and not is_allowed("ann", before, misdealt)
     }
   }
 }
@@ -119,9 +153,9 @@ test "players claim only on their own turn, and for good" {
 }
 
 test "only the server moves for a computer" {
-  players: List<Player> = [:computer(:gauss), :member("ann")]
+  players: List<Player> = [:computer(:gauss), :member("bo")]
   (before, after) = (Game { ..started(), players }, Game { ..with_claims([(0, 1, 1)]), players })
-  expect is_allowed("", before, after) and not is_allowed("ann", before, after)
+  expect is_allowed("", before, after) and not is_allowed(each("ann", "bo"), before, after)
 }
 
 test "a prime and its rotations are claimed once" {
@@ -161,7 +195,7 @@ test "a resignation is made once, and isn't taken back" {
 
 test "a turn is timed from the moment that it begins" {
   changes: List<(Game?, Game)> = [
-    (none, started()),
+    (none, practice()),
     (table(), started()),
     (started(), with_claims([(0, 1, 1)])),
     (started(), with_claims([], resigned: [0])),
