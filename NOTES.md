@@ -6,8 +6,6 @@
 
 The review tried each of these, and each can hurt a member. They need the owner's answer before the app is opened to strangers.
 - **Should there be a limit on finished games?** Only unfinished ones are limited, and a started game is never deleted. One account made 400 a second by resigning practice games, so it could fill the server's memory and stop everyone's moves. A daily limit for each member would prevent that.
-- **Should a member have to accept a seat?** A host can seat anyone and start at once, and three days later record a loss for them. That can be repeated, and there's no way to block a host or hide a game.
-- **Should a game start with someone who can't sign in?** A member who has been disabled, or whose invitation was withdrawn, keeps their seat and gets one at a rematch. The others then wait three days to drop them. Nothing shows that a player is disabled.
 - **Should tables with free seats be listed first?** The first screen has just the 12 open games that were active last. So games in progress, or one member's tables, can push out a table that's waiting, which then needs its link.
 
 ## Rules that always hold
@@ -16,6 +14,8 @@ Who may see and do what:
 - A member sees other members' names, and nobody can take one that reads like another's. Case, extra spaces and invisible characters make no difference to that, but letters that only look alike make different names. Only staff see email addresses.
 - A private game is seen only by its host and its players. Any member can watch an open one.
 - Only the host seats other people, orders the seats, opens the table, starts the game or deletes it. A member can take a free seat at an open table, and can leave any table before it starts.
+- No game starts with a member who hasn't accepted their seat, and nobody can accept for someone else. The host, computers, and a member who takes a free seat count as having accepted.
+- An acceptance lasts while seats are reordered and others come and go. It ends when that member leaves or is unseated.
 - Staff and admins look after accounts, and have no special power over games.
 
 The game:
@@ -36,7 +36,9 @@ The game:
 ## Other rules that a player would notice
 - A name has at most 30 characters, and a game's name 60. Nobody can take a computer's name, "You" or "A former member".
 - A host who searches for a member is offered eight at most, and first the one whose whole name they typed.
-- A host can seat a member without asking. No mail is sent about games, so players find their turns on the first screen.
+- A member who is seated by someone else, by hand or at a rematch, accepts the seat or declines it by leaving. A start is refused until all have accepted, and the refusal names those who haven't.
+- At a table that was saved before members were asked, only the host and computers have accepted. A game that had started by then goes on.
+- No mail is sent about games, so players find their turns on the first screen.
 - A board is a square or a disc around 0, or the square's upper right quarter. It reaches 4 to 9 steps from 0.
 - Turns go round the seats in order, and nobody can pass. So the first seats may get one more prime than the last.
 - A claim is refused if another was made since the player's screen was drawn, and a start is refused if the seats have changed.

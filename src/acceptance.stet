@@ -82,7 +82,17 @@ pub fn a_free_seat_can_be_taken(user: User, edit db: State, id: Text) -> ProofOn
     and game.play is none
     and game.players.size < 4
   hosting.sit_down(user, edit db, id) catch _ { return proof_only(not has_room) }
-  proof_only(saved_game(db, id) is some(after) and after.players.has(:member(user.id)))
+  proof_only(saved_game(db, id) is some(after) and has_accepted(user, after))
+}
+
+pub fn a_seat_can_be_accepted(user: User, edit db: State, id: Text) -> ProofOnly<Bool>
+    fails nothing {
+  claim result
+
+  spec is_seated =
+    saved_game(db, id) is some(game) and game.play is none and game.players.has(:member(user.id))
+  hosting.accept(user, edit db, id) catch _ { return proof_only(not is_seated) }
+  proof_only(is_seated and saved_game(db, id) is some(after) and has_accepted(user, after))
 }
 
 pub fn a_table_can_be_left(user: User, edit db: State, id: Text) -> ProofOnly<Bool> fails nothing {
@@ -108,6 +118,10 @@ pub fn a_host_can_start(
     and game.play is none
     and game.players.size >= 2
     and game.players == seen.value
+    and every player in game.players {
+      if player is :member(member_id) { member_id == user.id or game.accepted.has(member_id) }
+    }
+
   hosting.start(user, edit db, edit tx, id, seen) catch _ { return proof_only(not is_fair) }
   proof_only(
     is_fair
@@ -115,6 +129,10 @@ pub fn a_host_can_start(
       and after.play is not none
       and after.players == seen.value
   )
+}
+
+spec fn has_accepted(user: User, game: Game) -> Bool {
+  game.players.has(:member(user.id)) and game.accepted.has(user.id)
 }
 
 spec fn is_still_in(user: User, game: Game) -> Bool {

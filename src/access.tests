@@ -105,12 +105,13 @@ fn set_up_users(name: Str) -> Customer {
   seat_guests(user, id, leaver_id)
   started = user.send(Server.hosting.create("{name}'s match", small_board))
   seat_guests(user, started, leaver_id)
+  leaver.send(Server.hosting.accept(started))
   start_game(user, started)
   claim_point(user, started, 1, 1)
   user.send(Server.hosting.delete(user.send(Server.hosting.create("Mistake", small_board))))
   finished = user.send(Server.hosting.practice(:fermat))
   user.send(Server.playing.resign(finished))
-  stall_a_game(user, name, leaver_id)
+  stall_a_game(user, name, leaver, leaver_id)
   Customer {
     people: [user],
     staff: [copy admin, copy clerk],  // They may see every user's data.
@@ -132,6 +133,14 @@ fn set_up_search(name: Str) -> Customer {
   host = copy customer.people[0]
   id = open_table(host, [copy guest])
   guest.send(Server.hosting.leave(id))
+
+  // The search can't replay a leaver's acceptance, so it needs a start that waits for this guest.
+  accepted = host.send(Server.hosting.create("{name}'s invitation", small_board))
+  host.send(Server.hosting.seat(accepted, :member(guest_id)))
+  guest.send(Server.hosting.accept(accepted))
+  start_game(host, accepted)
+  claim_point(host, accepted, 1, 1)
+
   for role in [Role.staff, :member] { admin.send(Server.people.set_role(guest_id, role)) }
 
   // An invitation is withdrawn from someone who has been given a seat.
@@ -145,10 +154,11 @@ fn set_up_search(name: Str) -> Customer {
 }
 
 // Drops a guest who is idle, and leaves another game in which they could be.
-fn stall_a_game(host: TestClient, name: Str, guest_id: Str) {
+fn stall_a_game(host: TestClient, name: Str, guest: TestClient, guest_id: Str) {
   ids = List.filled_by(2, _ => host.send(Server.hosting.create("{name}'s wait", small_board)))
   for id in ids {
     host.send(Server.hosting.seat(id, :member(guest_id)))
+    guest.send(Server.hosting.accept(id))
     start_game(host, id)
     claim_point(host, id, 1, 1)
   }

@@ -71,6 +71,12 @@ pub fn Game.accept(edit self, user_id: Str) {
   if not @accepted.has(user_id) { @accepted.push(user_id) }
 }
 
+// The members who have a seat at this table, and have yet to accept it.
+pub fn Game.invited(self) -> List<Player> {
+  if @has_started() { return [] }
+  @players.filter(player => player is :member(id) and id != @host_id and not @accepted.has(id))
+}
+
 pub fn Game.is_full(self) -> Bool { @players.size >= max_players }
 
 pub fn Game.seat_of(self, user_id: Str) -> Seat? { Seat.of(try @players.find(:member(user_id))) }

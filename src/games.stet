@@ -11,6 +11,7 @@ import ./state { State }
 
 pub data NamedPlayer { player: Player, name: Text }
 
+// `invited` has the players who have yet to accept their seats.
 pub data GameView {
   key id: Text,
   title: Text,
@@ -18,6 +19,7 @@ pub data GameView {
   board: Board,
   is_open: Bool,
   players: List<NamedPlayer>,
+  invited: List<Player>,
   play: Play?,
   turn_began: Moment,
   is_mine_to_host: Bool,
@@ -37,6 +39,7 @@ pub fn view_of(db: State, user: User, id: Str, game: Game) -> GameView {
     board: game.board,
     is_open: game.is_open,
     players: game.players.map(player => NamedPlayer { player, name: name_of(db, player) }),
+    invited: game.invited(),
     play: game.play,
     turn_began: game.turn_began,
     is_mine_to_host: access.is_host(user, game),
@@ -45,7 +48,7 @@ pub fn view_of(db: State, user: User, id: Str, game: Game) -> GameView {
   }
 }
 
-fn name_of(db: State, player: Player) -> Text {
+pub fn name_of(db: State, player: Player) -> Text {
   match player {
     :member(id) => db.names.get(id) else naming.former_member  // Their invitation was withdrawn.
     :computer(computer) => computer.label

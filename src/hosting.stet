@@ -5,8 +5,10 @@ import server/private_rows { Private }
 import ../share/board { Board }
 import ../share/computers { Computer }
 import ../share/play { Play, PlayerCount }
+import ../share/wording
 import ./access
 import ./game { Game, Player, Title }
+import ./games
 import ./state { State }
 
 const max_hosted = 20
@@ -76,6 +78,7 @@ export mutation set_open(user: User, edit db: State, id: Text, is_open: Bool) {
   db.save(id, Game { ..access.hosted_table(db, user, id), is_open })
 }
 
+// A member who is seated by the host then has to accept.
 export mutation seat(user: User, edit db: State, id: Text, player: Player) {
   var game = access.hosted_table(db, user, id)
   if player is :member(member_id) and not db.names.has(member_id) {
@@ -95,12 +98,10 @@ export mutation unseat(user: User, edit db: State, id: Text, player: Player) {
 // Puts `player` just before `next`, or last if there's no such player.
 export mutation reorder(user: User, edit db: State, id: Text, player: Player, next: Player?) {
   var game = access.hosted_table(db, user, id)
-  from = game.players.find(player) else fail calls.invalid("They've left the table.")
-  _ = game.players.remove(from)
-  game.players.insert(
-    game.players.find_where(other => other == next) else game.players.size,
-    player,
-  )
+  if not game.players.has(player) { fail calls.invalid("They've left the table.") }
+  var players = game.players.filter(other => other != player)
+  players.insert(players.find_where(other => other == next) else players.size, player)
+  game.players = players
   db.save(id, game)
 }
 
@@ -112,6 +113,14 @@ export mutation sit_down(user: User, edit db: State, id: Text) {
   db.save(id, game)
 }
 
+export mutation accept(user: User, edit db: State, id: Text) {
+  var game = access.table(db, user, id)
+  _ = access.own_seat(user, game)
+  game.accept(user.id)
+  db.save(id, game)
+}
+
+// This is also how an invitation is declined.
 export mutation leave(user: User, edit db: State, id: Text) {
   var game = access.table(db, user, id)
   game.unseat(:member(user.id))
@@ -130,6 +139,11 @@ export mutation start(user: User, edit db: State, edit tx: Tx, id: Text, seen: S
   var game = access.hosted_table(db, user, id)
   seen.check_unchanged(game.players, "The seats have changed. Check them, and then start again.")
   count = PlayerCount.of(game.players.size) else fail calls.invalid("Seat at least two players.")
+  invited = game.invited().map(player => games.name_of(db, player))
+  if not invited.is_empty() {
+    fail calls.invalid("Waiting for {wording.list_names(invited)} to accept a seat.")
+  }
+
   game.advance(Play(game.board, count), tx.now)
   db.save(id, game)
 }

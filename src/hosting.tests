@@ -26,6 +26,7 @@ test "a host seats people and computers, orders them, and starts the game" {
     expect names_at(bo, id) == ["ann", "Fermat", "Gauss", "bo"]
 
     ann.send(Server.hosting.unseat(id, :computer(:gauss)))
+    bo.send(Server.hosting.accept(id))
     start_game(ann, id)
     expect shown(bo, id).my_seat == 2 and shown(bo, id).play?.player_count == 3
   })
@@ -50,7 +51,8 @@ test "only the host arranges a table, and only until it starts" {
     }
 
     start_game(ann, id)
-    for call in arrangements.list() + [Server.hosting.leave(id), Server.hosting.sit_down(id)] {
+    answers = [Server.hosting.leave(id), Server.hosting.sit_down(id), Server.hosting.accept(id)]
+    for call in arrangements.list() + answers.list() {
       expect ann.send(call) fails e and e.message == "That game has already started."
     }
   })

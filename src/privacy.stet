@@ -21,6 +21,7 @@ pub type Request =
   | unseat(Player)
   | reorder(Player, Player?)
   | sit_down
+  | accept
   | leave
   | start(Seen<List<Player>>)
   | delete
@@ -64,6 +65,7 @@ fn send(user: User, edit db: State, edit tx: Tx, id: Text, request: Request) {
     :unseat(player) => hosting.unseat(user, edit db, id, player)
     :reorder(player, next) => hosting.reorder(user, edit db, id, player, next)
     :sit_down => hosting.sit_down(user, edit db, id)
+    :accept => hosting.accept(user, edit db, id)
     :leave => hosting.leave(user, edit db, id)
     :start(seen) => hosting.start(user, edit db, edit tx, id, seen)
     :delete => hosting.delete(user, edit db, id)

@@ -6,6 +6,7 @@ import ../../share/gaussian { Gaussian }
 import ../../share/ownership
 import ../../share/ownership { Holders, Seat }
 import ../../share/territory { Survey, Territory }
+import ../../share/wording
 
 // `names` are the players', by seat.
 pub type Position {
@@ -81,9 +82,6 @@ pub fn Position.standing(self, point: Gaussian) -> Standing {
   if @front_runners(point).is_empty() { :unclaimed } else { :tied }
 }
 
-// As in "Ann, Bo and Cy".
 pub fn Position.list_names(self, seats: [Seat]) -> Text {
-  names = seats.map(seat => copy @names[seat])
-  last = names.last() else return ""
-  if names.size == 1 { last } else { "{names[..names.size - 1].join(", ")} and {last}" }
+  wording.list_names(seats.map(seat => copy @names[seat]))
 }
