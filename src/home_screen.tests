@@ -2,8 +2,10 @@
 import test_tabs { css }
 import server/scenarios { becomes_true, wait }
 import ./account { joined }
-import ./helpers { claim_point, open_table, started_game }
+import ./helpers { claim_point, open_table, small_board, started_game }
+import ./hosting
 import ./main { play }
+import ./people { invited }
 import ./playing
 
 with scenarios, test_tabs
@@ -32,6 +34,28 @@ test "games that wait for the member come first, and each shows its scores and i
     wait(1s)
     tab.click(css(".game.mine"))
     expect tab.address() == "/games/{mine}"
+  })
+}
+
+test "an invitation is among the games that wait for the member, until they accept it" {
+  play(() => {
+    (ann, (bo, bo_id)) = (joined("ann"), invited("bo"))
+    id = ann.send(Server.hosting.create("Private", small_board))
+    ann.send(Server.hosting.seat(id, :member(bo_id)))
+    running = started_game(ann, [copy bo])
+    (tab, standings) = (bo.open_tab("/"), css("#unfinished .standing"))
+    expect tab.texts(standings) == ["Invitation from ann", "ann's turn"]
+    expect tab.title().starts_with("(1) Invited") and tab.texts(css(".mine h3")) == ["Private"]
+
+    host = ann.open_tab("/")
+    expect host.texts(standings) == ["Your turn", "Seating players: 2 of 4"]
+    expect host.texts(css(".players li:has(small) .name")) == ["bo"]
+
+    claim_point(ann, running, 3, 0)
+    expect becomes_true(5s, () => tab.title().starts_with("(2) Your turn"))
+    bo.send(Server.hosting.accept(id))
+    expect becomes_true(5s, () => tab.texts(standings) == ["Your turn", "Seating players: 2 of 4"])
+    expect tab.title().starts_with("(1) Your turn") and tab.count(css(".players small")) == 0
   })
 }
 

@@ -4,7 +4,9 @@ import server/scenarios { becomes_true, wait }
 import ./account { join_by_form, joined }
 import ./helpers { names_at, open_table, start_game }
 import ./main { play }
+import ./hosting
 import ./lobby
+import ./people { invited }
 
 with scenarios, test_tabs
 
@@ -121,5 +123,33 @@ test "a host who types a member's whole name seats that member" {
     tab.type("Seat a member", "Ed")
     tab.press("enter")
     expect names_at(ann, id) == ["ann", "Ed"]
+  })
+}
+
+test "one guest accepts and another declines, while the host and a watcher see who hasn't" {
+  play(() => {
+    (ann, (bo, bo_id), (cy, cy_id)) = (joined("ann"), invited("bo"), invited("cy"))
+    id = open_table(ann, [])
+    ann.send(Server.hosting.seat(id, :member(bo_id)))
+    ann.send(Server.hosting.seat(id, :member(cy_id)))
+    ann.send(Server.hosting.seat(id, :computer(:gauss)))
+    (host, watcher) = (ann.open_tab("/games/{id}"), joined("di").open_tab("/games/{id}"))
+    unanswered = css(".seat:has(.warning) strong")
+    expect host.texts(unanswered) == ["bo", "cy"] and watcher.texts(unanswered) == ["bo", "cy"]
+    expect not watcher.is_visible("Accept the seat")
+    host.click("Start the game")
+    expect host.is_visible("Waiting for bo and cy to accept a seat.")
+
+    guest = bo.open_tab("/games/{id}")
+    guest.click("Accept the seat")
+    expect guest.is_visible("Waiting for ann to start the game.")
+    expect guest.is_visible("Leave the table")
+    expect becomes_true(2s, () => watcher.texts(unanswered) == ["cy"])
+
+    cy.open_tab("/games/{id}").click("Decline")
+    expect becomes_true(2s, () => host.texts(css(".seat strong")) == ["ann", "bo", "Gauss"])
+    wait(1s)
+    host.click("Start the game")
+    expect becomes_true(2s, () => guest.is_visible("ann's turn"))
   })
 }

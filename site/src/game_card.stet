@@ -13,7 +13,7 @@ pub view GameCards(games: [GameView], ...ul) {
 view GameCard(game: GameView) {
   live position = status.position_in(game, game.play)
 
-  <a class="card game" class.mine={status.is_my_turn(game)} href="/games/{game.id}">
+  <a class="card game" class.mine={status.waits_for_me(game)} href="/games/{game.id}">
     <div aria-hidden="true"><MiniMap board={game.board} territory={@position.territory}/></div>
     <div class="words">
       <h3>{game.title}</h3>
@@ -25,6 +25,8 @@ view GameCard(game: GameView) {
             <span class="name">{@position.names[seat]}</span>
             if game.play is not none {
               <strong class="number">"{@position.territory.score(seat)}"</strong>
+            } else if game.invited.has(game.players[seat].player) {
+              <small class="muted">"hasn't accepted"</small>
             }
           </li>
         }

@@ -13,10 +13,11 @@ view HomeScreen(before: Text? = none) at "/" in Shell {
   live unfinished = await Server.lobby.unfinished()
   live open_games = await Server.lobby.open_games()
   live finished = await Server.lobby.finished(before)
-  live waiting = @unfinished.count(game => status.is_my_turn(game))
+  live waiting = @unfinished.count(game => status.waits_for_me(game))
 
   if @waiting > 0 {
-    <title>"({@waiting}) Your turn · Land of Complex Primes"</title>
+    reason = if @unfinished.any(game => status.is_my_turn(game)) { "Your turn" } else { "Invited" }
+    <title>"({@waiting}) {reason} · Land of Complex Primes"</title>
   }
   <main class="flow">
     <header>
@@ -32,7 +33,7 @@ view HomeScreen(before: Text? = none) at "/" in Shell {
     } else {
       <GameCards
         id="unfinished"
-        games={@unfinished.sorted_by(game => not status.is_my_turn(game))}
+        games={@unfinished.sorted_by(game => not status.waits_for_me(game))}
       />
     }
     <Practice/>

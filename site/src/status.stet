@@ -20,8 +20,15 @@ pub fn is_my_turn(game: GameView) -> Bool {
   game.my_seat is some(seat) and game.play?.turn() == seat
 }
 
+pub fn is_invited(game: GameView) -> Bool {
+  game.my_seat is some(seat) and game.invited.has(game.players[seat].player)
+}
+
+pub fn waits_for_me(game: GameView) -> Bool { is_my_turn(game) or is_invited(game) }
+
 // `position` has to be the game's latest.
 pub fn headline(game: GameView, position: Position) -> Text {
+  if is_invited(game) { return "Invitation from {game.host_name}" }
   play = game.play else return "Seating players: {game.players.size} of {max_players}"
   if is_my_turn(game) { return "Your turn" }
   if play.turn() is some(seat) { return "{position.names[seat]}'s turn" }

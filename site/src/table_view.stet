@@ -14,6 +14,7 @@ import ../../src/games { GameView, NamedPlayer }
 import ../../src/hosting
 import ../../src/lobby
 import ./new_game_screen { BoardPreview }
+import ./status
 
 pub view TableView(game: GameView) {
   <main class="flow">
@@ -22,6 +23,8 @@ pub view TableView(game: GameView) {
       <p>
         if game.is_mine_to_host {
           "Seat two to four players, and drag them into the order of their turns."
+        } else if status.is_invited(game) {
+          "{game.host_name} has invited you to play. The game can't start until you answer."
         } else {
           "Waiting for {game.host_name} to start the game."
         }
@@ -88,6 +91,9 @@ view SeatRow(game: GameView, seated: NamedPlayer) {
       <span class="badge">"{computer.level} computer"</span>
     }
     if seat == game.my_seat { <span class="badge">"You"</span> }
+    if game.invited.has(seated.player) {
+      <span class="badge warning">"Hasn't accepted"</span>
+    }
     if seat == 0 { <small class="muted">"opens"</small> }
     if game.is_mine_to_host {
       <button
@@ -196,7 +202,12 @@ view GuestControls(game: GameView) {
   }
 
   <div class="row">
-    if game.my_seat is not none {
+    if status.is_invited(game) {
+      <button class="primary" on.click={await Server.hosting.accept(game.id)}>
+        "Accept the seat"
+      </button>
+      <button on.click={await leave()}>"Decline"</button>
+    } else if game.my_seat is not none {
       <button on.click={await leave()}>"Leave the table"</button>
     } else if game.players.size < max_players {
       <button class="primary" on.click={await Server.hosting.sit_down(game.id)}>
