@@ -1,0 +1,56 @@
+#!/usr/bin/env python3
+"""Starts the built server on data that was saved before members were asked to accept a seat.
+
+That release wrote before_invitations/. In it, ann has seated bo and Gauss at a table, and has a
+game with bo in which three primes are claimed.
+"""
+import json
+import pathlib
+import shutil
+import urllib.error
+
+from built_server import call, start_server, wait_until_serving
+
+
+def sign_in(name):
+    call("account/sign_in", email=f"{name}@example.com", password="a-password")
+
+
+def refusal(export, **arguments):
+    try:
+        call(export, **arguments)
+    except urllib.error.HTTPError as error:
+        return json.load(error)["message"]
+
+
+def claims_in(game):
+    claims = call("games/one", id=game["id"])["play"]["claims"]
+    return [(claim["seat"], claim["prime"]["re"], claim["prime"]["im"]) for claim in claims]
+
+
+shutil.copytree(pathlib.Path(__file__).parent / "before_invitations", "data")
+server = start_server()
+try:
+    wait_until_serving()
+    sign_in("ann")
+    game, table = call("lobby/unfinished")
+    players = [seated["player"] for seated in table["players"]]
+    assert table["invited"] == [players[1]] and game["invited"] == []
+    starting = {"id": table["id"], "seen": players}
+    assert refusal("hosting/start", **starting) == "Waiting for bo to accept a seat."
+
+    saved_claims = [(0, 3, 0), (1, 1, 1), (0, 2, 1)]
+    claiming = {"id": game["id"], "point": {"re": 1, "im": 2}, "seen_claims": 3}
+    assert claims_in(game) == saved_claims
+    assert refusal("playing/make_claim", **claiming) == "It isn't your turn."
+
+    sign_in("bo")
+    call("playing/make_claim", **claiming)
+    assert claims_in(game) == saved_claims + [(1, 1, 2)]
+    call("hosting/accept", id=table["id"])
+
+    sign_in("ann")
+    call("hosting/start", **starting)
+finally:
+    server.kill()
+    server.wait()
