@@ -1,7 +1,7 @@
 import tasks
-import server/scenarios
+import server/scenarios { TestClient, wait }
 import ./account { joined }
-import ./helpers { names_at, open_table, shown, small_board, start_game, started_game }
+import ./helpers { claim_point, names_at, open_table, shown, small_board, start_game, started_game }
 import ./main { play }
 import ./people { invited }
 import ./playing
@@ -114,6 +114,46 @@ test "neither a finished game nor someone else's counts toward the twenty" {
     _ = open_table(ann, [])
     expect ann.send(Server.hosting.rematch(ids[0])) fails e
       and e.message.contains("20 unfinished games")
+  })
+}
+
+fn start_and_resign(member: TestClient) -> Text {
+  id = member.send(Server.hosting.practice(:fermat))
+  member.send(Server.playing.resign(id))
+  id
+}
+
+const daily_refusal =
+  "You've hosted 100 games that ended in the last 24 hours, which is the limit. Try again later."
+
+test "a member whose games ended a hundred times in a day sets up no more, but plays on" {
+  play(() => {
+    (ann, di) = (joined("ann"), joined("di"))
+    table = open_table(di, [])
+    di.send(Server.hosting.seat(table, :computer(:fermat)))
+
+    wait(1h)
+    var ended = List<Text>()
+    for _ in 0..100 {
+      ended.push(start_and_resign(di))
+      wait(18s)
+    }
+
+    wait(30m)
+    for call in [
+      Server.hosting.create("Friday", small_board),
+      Server.hosting.practice(:fermat),
+      Server.hosting.rematch(ended[0]),
+    ] {
+      expect di.send(call) fails e and e.message == daily_refusal
+    }
+
+    start_game(di, table)
+    claim_point(di, table, 1, 1)
+    expect names_at(di, open_table(ann, [copy di])) == ["ann", "di"]
+
+    wait(23h + 31m)
+    _ = di.send(Server.hosting.practice(:fermat))
   })
 }
 
