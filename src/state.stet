@@ -34,6 +34,7 @@ pub type Games = store.Table<Text, Private<Game>, store.InMemory, GameIndexes>
 pub data GameIndexes {
   unfinished_by_host: store.Index<Text>,
   unfinished_by_member: store.Index<Text>,
+  finished_by_host: store.Index<(Text, Moment)>,
   finished_by_member: store.Index<(Text, Moment)>,
   open_and_unfinished: store.Index<Moment>,
   rematch_of: store.Index<Text>,
@@ -45,6 +46,7 @@ pub GameIndexes is store.Indexes<Text, Private<Game>> {
     game = stored.read_for_index(@unfinished_by_host)
     if game.rematch_of is some(earlier_id) { @rematch_of.add_unique(earlier_id) }
     if game.is_over() {
+      @finished_by_host.add((game.host_id, game.turn_began))
       for id in game.members() { @finished_by_member.add((id, game.turn_began)) }
       return
     }
@@ -106,6 +108,15 @@ pub State is saved_state.Stored {
     same_host = all_games(before.games, games, tx, change => change.keeps_its_host())
     kept_host = tx.keeps_rule("whoever sets up a game hosts it, and its board is fixed", same_host)
     proved require kept_host
+
+    // This only looks at new games, so it can't stop one that's already set up.
+    is_paced = games.all_changes(before.games, (_, old_row, _) => {
+      hosted = before.games.all_by(it => it.finished_by_host).under(tx.user_id)
+      old_row is not none or hosted.after((tx.user_id, tx.now - 24h)).count() < 100
+    })
+
+    kept_pace = tx.keeps_rule("no new game for a host of 100 that ended within a day", is_paced)
+    proved require kept_pace
 
     by_host = all_games(before.games, games, tx, change => change.is_seated_by_host())
     kept_seating = tx.keeps_rule("only the host seats others, starts a game or deletes it", by_host)

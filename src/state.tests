@@ -75,6 +75,38 @@ test "whoever sets up a game hosts it, and its board is fixed" {
   expect not is_allowed("ann", table(), widened)
 }
 
+// Ann has hosted this many games with Bo, which all ended at the start of the clock.
+fn with_finished(count: Int) -> State {
+  var state = State {}
+  for number in 0..count { state.save("over {number}", with_claims([], resigned: [0])) }
+  state
+}
+
+fn may_set_up(user_id: Str, before: State, at: Duration) -> Bool {
+  var after = copy before
+  after.save("new", timed_from(Game { ..invitation(), host_id: user_id }, at))
+  passes(user_id, before, after, at: at)
+}
+
+test "no new game for a host of 100 that ended within a day" {
+  expect may_set_up("ann", with_finished(99), at: 0h)
+  busy = with_finished(each(100, 101))
+  expect not may_set_up("ann", busy, at: 0h) and not may_set_up("ann", busy, at: 24h - 1ms)
+  expect may_set_up("ann", busy, at: 24h) and may_set_up("bo", busy, at: 0h)
+}
+
+test "the daily limit doesn't stop a game that's already set up" {
+  steps = [table(), started(), with_claims([(0, 1, 1)]), with_claims([(0, 1, 1)], resigned: [0])]
+  var before = with_finished(100)
+  before.save("1", steps[0])
+  for game in steps[1..] {
+    var after = copy before
+    after.save("1", game)
+    expect passes("ann", before, after)
+    before = after
+  }
+}
+
 test "only the host seats others, starts a game or deletes it" {
   with_cy = Game { ..table(), players: [:member("ann"), :member("bo"), :member("cy")] }
   for after in [some(with_cy), some(Game { ..table(), is_open: true }), some(started()), none] {
