@@ -5,7 +5,6 @@
 - **Should level scores be settled?** Here, players who are level on the best score share the win.
 
 The review tried each of these, and each can hurt a member. They need the owner's answer before the app is opened to strangers.
-- **Should there be a limit on finished games?** Only unfinished ones are limited, and a started game is never deleted. One account made 400 a second by resigning practice games, so it could fill the server's memory and stop everyone's moves. A daily limit for each member would prevent that.
 - **Should tables with free seats be listed first?** The first screen has just the 12 open games that were active last. So games in progress, or one member's tables, can push out a table that's waiting, which then needs its link.
 
 ## Rules that always hold
@@ -16,6 +15,7 @@ Who may see and do what:
 - Only the host seats other people, orders the seats, opens the table, starts the game or deletes it. A member can take a free seat at an open table, and can leave any table before it starts.
 - No game starts with a member who hasn't accepted their seat, and nobody can accept for someone else. The host, computers, and a member who takes a free seat count as having accepted.
 - An acceptance lasts while seats are reordered and others come and go. It ends when that member leaves or is unseated.
+- The daily limit never stops anyone from joining, starting, playing or finishing a game that's already set up.
 - Staff and admins look after accounts, and have no special power over games.
 
 The game:
@@ -48,4 +48,5 @@ The game:
 - The host needn't play, and can seat computer players, which move about a second after their turn comes.
 - A practice game is against one computer, on the 11 × 11 square with 1 + i wild, and the member opens.
 - A member can host 20 unfinished games at once.
+- A member who hosted 100 or more games that ended in the last 24 hours is refused a new table, practice game or rematch, and is told why. A game that ended exactly 24 hours ago no longer counts.
 - A finished game has at most one rematch, on the same board, with the first player moved to the last seat. Whoever asks first is its host, and may change its seats. It's open if the first game was. Someone from the first game who has no seat at a private rematch is told that there is one if they ask, and nothing more.

@@ -59,6 +59,20 @@ test "an invitation is among the games that wait for the member, until they acce
   })
 }
 
+test "a member who has reached the daily limit is told why a practice game doesn't start" {
+  play(() => {
+    di = joined("di")
+    for _ in 0..100 {
+      di.send(Server.playing.resign(di.send(Server.hosting.practice(:fermat))))
+    }
+
+    tab = di.open_tab("/")
+    tab.click("Play Fermat")
+    expect tab.screen().contains("the limit of 100 hosted games that ended in the last 24 hours")
+    expect tab.address() == "/"
+  })
+}
+
 test "older finished games are on a second page" {
   play(() => {
     (ann, bo) = (joined("ann"), joined("bo"))

@@ -13,6 +13,9 @@ import ./state { State }
 
 const max_hosted = 20
 
+// A finished game is kept for good, so without this, one member could fill the server.
+const max_ended_daily = 100
+
 // Sets up a private table with the host in its first seat, and returns its id.
 export mutation create(
   user: User,
@@ -64,6 +67,12 @@ export mutation rematch(user: User, edit db: State, edit tx: Tx, id: Text) -> Te
 }
 
 fn add_game(edit db: State, edit tx: Tx, take game: Game) -> Text {
+  if db.ended_in_last_day(tx.user_id, tx.now) >= max_ended_daily {
+    fail calls.invalid(
+      "You've reached the limit of {max_ended_daily} hosted games that ended in the last 24 hours. Try again later."
+    )
+  }
+
   if db.games.count_by(it => it.unfinished_by_host, game.host_id) >= max_hosted {
     fail calls.invalid("You're hosting {max_hosted} unfinished games. Finish or delete one first.")
   }

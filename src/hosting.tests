@@ -124,7 +124,7 @@ fn start_and_resign(member: TestClient) -> Text {
 }
 
 const daily_refusal =
-  "You've hosted 100 games that ended in the last 24 hours, which is the limit. Try again later."
+  "You've reached the limit of 100 hosted games that ended in the last 24 hours. Try again later."
 
 test "a member whose games ended a hundred times in a day sets up no more, but plays on" {
   play(() => {
@@ -154,6 +154,31 @@ test "a member whose games ended a hundred times in a day sets up no more, but p
 
     wait(23h + 31m)
     _ = di.send(Server.hosting.practice(:fermat))
+  })
+}
+
+test "a game counts toward its host's hundred for a day from its end, whoever ended it" {
+  play(() => {
+    (ann, bo) = (joined("ann"), joined("bo"))
+    (slow, last) = (started_game(ann, [copy bo]), started_game(ann, [copy bo]))
+    wait(48h)
+    bo.send(Server.playing.resign(slow))
+    wait(1h)
+    for _ in 0..98 { _ = start_and_resign(ann) }
+    again = ann.send(Server.hosting.rematch(slow))
+    _ = start_and_resign(ann)
+    expect open_table(ann, []) fails e and e.message == daily_refusal
+
+    // A rematch that's already there isn't a new game, and a guest has a count of their own.
+    expect ann.send(Server.hosting.rematch(slow)) == again
+    bo.send(Server.hosting.accept(again))
+    _ = bo.send(Server.hosting.practice(:fermat))
+    wait(22h + 59m)
+    expect open_table(ann, []) fails e and e.message == daily_refusal
+    wait(2m)
+    _ = start_and_resign(ann)
+    ann.send(Server.playing.resign(last))
+    expect open_table(ann, []) fails e and e.message == daily_refusal
   })
 }
 

@@ -64,6 +64,13 @@ pub fn State.save(edit self, id: Str, take game: Game) {
   @games.put(id, Private(game.host_id, game))
 }
 
+// How many of the games that this member hosted ended in the 24 hours before `now`.
+pub fn State.ended_in_last_day(self, host_id: Str, now: Moment) -> Int {
+  claim result >= 0  // With a claim here, the rules' proofs needn't look inside the walk.
+
+  @games.all_by(it => it.finished_by_host).under(host_id).after((host_id, now - 24h)).count()
+}
+
 pub State is store.Tables
 
 pub const database = saved_state.Database<State>.new()
@@ -111,8 +118,7 @@ pub State is saved_state.Stored {
 
     // This only looks at new games, so it can't stop one that's already set up.
     is_paced = games.all_changes(before.games, (_, old_row, _) => {
-      hosted = before.games.all_by(it => it.finished_by_host).under(tx.user_id)
-      old_row is not none or hosted.after((tx.user_id, tx.now - 24h)).count() < 100
+      old_row is not none or before.ended_in_last_day(tx.user_id, tx.now) < 100
     })
 
     kept_pace = tx.keeps_rule("no new game for a host of 100 that ended within a day", is_paced)
