@@ -1,0 +1,44 @@
+// The list of other people's open games, on the first screen.
+import test_tabs { css }
+import server/scenarios { TestClient, wait }
+import ../share/computers { Computer }
+import ./account { joined }
+import ./game { Title }
+import ./helpers { claim_point, small_board, start_game }
+import ./hosting
+import ./main { play }
+
+with scenarios, test_tabs
+
+const titles = "#open h3"
+
+// The host has the first seat, and computers have the others that are taken.
+fn table_of(host: TestClient, title: Str, seats_taken: Int, is_open: Bool = true) -> Text {
+  wait(1s)
+  id = host.send(Server.hosting.create(Title.of(title) else panic("that's short"), small_board))
+  host.send(Server.hosting.set_open(id, is_open))
+  for computer in Computer.all[..seats_taken - 1] {
+    host.send(Server.hosting.seat(id, :computer(computer)))
+  }
+
+  id
+}
+
+test "tables with a free seat come before twelve games that started later" {
+  play(() => {
+    (ann, bo, cy) = (joined("ann"), joined("bo"), joined("cy"))
+    _ = table_of(cy, "Cy's", 1)
+    _ = table_of(bo, "Bo's", 2)
+    _ = table_of(bo, "Private", 1, is_open: false)
+    start_game(ann, table_of(ann, "Private", 2, is_open: false))
+    ids = List.filled_by(12, i => table_of(ann, "{i + 1}", 2))
+    for id in ids { start_game(ann, id) }
+    claim_point(ann, ids[0], 1, 1)
+
+    tab = joined("di").open_tab("/")
+    expect tab.texts(css(titles))
+      == ["Bo's", "Cy's", "1", "12", "11", "10", "9", "8", "7", "6", "5", "4"]
+    tab.click("More open games")
+    expect tab.texts(css(titles)) == ["3", "2"] and not tab.is_visible("More open games")
+  })
+}
