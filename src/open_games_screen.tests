@@ -1,4 +1,5 @@
 // The list of other people's open games, on the first screen.
+import random
 import test_tabs { css }
 import server/scenarios { TestClient, wait }
 import ../share/computers { Computer }
@@ -7,6 +8,7 @@ import ./game { Title }
 import ./helpers { claim_point, small_board, start_game }
 import ./hosting
 import ./main { play }
+import ./playing
 
 with scenarios, test_tabs
 
@@ -40,5 +42,58 @@ test "tables with a free seat come before twelve games that started later" {
       == ["Bo's", "Cy's", "1", "12", "11", "10", "9", "8", "7", "6", "5", "4"]
     tab.click("More open games")
     expect tab.texts(css(titles)) == ["3", "2"] and not tab.is_visible("More open games")
+  })
+}
+
+type Fate = waiting | full | freed | started | finished | private | joined_by_reader
+
+test "the pages have every open game once, with the free seats first, however many there are" {
+  (count, seed) = each((12, 1), (25, 2), (60, 3), (60, 4))
+  play(() => {
+    (hosts, di) = (["ann", "bo", "cy"].map(name => joined(name)), joined("di"))
+    var rng = random.new(seed), with_room = List<Text>(), others = List<Text>()
+    var to_start = List<(Int, Text)>()
+    for i in 0..count {
+      (host, fate) = (hosts[i % 3], Fate.all[rng.below(Fate.all.size)])
+      seats_taken = match fate {
+        :full | :freed => 4
+        :started | :finished => 2
+        else => rng.between(1, 3)
+      }
+
+      id = table_of(host, "{i}", seats_taken, is_open: fate != :private)
+      match fate {
+        :waiting => with_room.push("{i}")
+        :full => others.push("{i}")
+        :freed => {
+          host.send(Server.hosting.unseat(id, :computer(:gauss)))
+          with_room.push("{i}")
+        }
+        :started => to_start.insert(rng.below(to_start.size + 1), (i, id))
+        :finished => {
+          start_game(host, id)
+          host.send(Server.playing.resign(id))
+        }
+        :private => {}
+        :joined_by_reader => di.send(Server.hosting.sit_down(id))
+      }
+    }
+
+    for (i, id) in to_start {
+      wait(1s)
+      start_game(hosts[i % 3], id)
+      others.push("{i}")
+    }
+
+    tab = di.open_tab("/")
+    var pages = [tab.texts(css(titles))].list()
+    while tab.is_visible("More open games") {
+      wait(1s)
+      tab.click("More open games")
+      pages.push(tab.texts(css(titles)))
+    }
+
+    expected = with_room.reversed() + others.reversed()
+    expect pages == expected.chunks(12).map(page => page.list())
   })
 }
