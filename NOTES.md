@@ -4,9 +4,6 @@
 - **Should 1 + i be claimable?** It divides half of the board. By the spec's rules, whoever opens takes it and wins: with perfect play by two on the 11 × 11 square, 15 to 1. If nobody may claim it, that's 5 to 3. The spec's rules are the default, and a host can choose the house rule "1 + i stays wild". The owner may want that as the default.
 - **Should level scores be settled?** Here, players who are level on the best score share the win.
 
-The review tried each of these, and each can hurt a member. They need the owner's answer before the app is opened to strangers.
-- **Should tables with free seats be listed first?** The first screen has just the 12 open games that were active last. So games in progress, or one member's tables, can push out a table that's waiting, which then needs its link.
-
 ## Rules that always hold
 Who may see and do what:
 - A visitor sees the rules of the game, and nothing else.
@@ -39,6 +36,7 @@ The game:
 - A member who is seated by someone else, by hand or at a rematch, accepts the seat or declines it by leaving. A start is refused until all have accepted, and the refusal names those who haven't.
 - At a table that was saved before members were asked, only the host and computers have accepted. A game that had started by then goes on.
 - No mail is sent about games, so players find their turns on the first screen.
+- The first screen lists other people's open games, twelve at a time. The tables that have a free seat and haven't started come first, from the one that was set up last. The rest follow, from the one that was active last.
 - A board is a square or a disc around 0, or the square's upper right quarter. It reaches 4 to 9 steps from 0.
 - Turns go round the seats in order, and nobody can pass. So the first seats may get one more prime than the last.
 - A claim is refused if another was made since the player's screen was drawn, and a start is refused if the seats have changed.

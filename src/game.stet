@@ -79,6 +79,8 @@ pub fn Game.invited(self) -> List<Player> {
 
 pub fn Game.is_full(self) -> Bool { @players.size >= max_players }
 
+pub fn Game.has_free_seat(self) -> Bool { not @has_started() and not @is_full() }
+
 pub fn Game.seat_of(self, user_id: Str) -> Seat? { Seat.of(try @players.find(:member(user_id))) }
 
 // The ids of its host and its players, each once.

@@ -33,16 +33,17 @@ export query finished(user: User, db: State, before: Text?) -> GamePage {
   GamePage { games: page.items, next: page.next }
 }
 
-// Other people's open games, with the one that was active last first.
-export query open_games(user: User, db: State) -> List<GameView> {
-  latest_first = db.games.all_by(it => it.open_and_unfinished).reversed()
-  page = latest_first.page("", page_size, (id, stored) => {
+// Other people's open games. The tables with a free seat come first, from the newest, and then the
+// rest, from the one that was active last.
+export query open_games(user: User, db: State, before: Text?) -> GamePage {
+  in_order = db.games.all_by(it => it.open_and_unfinished).reversed()
+  page = in_order.page(before else "", page_size, (id, stored) => {
     game = try access.visible_game(user, stored)
     if access.takes_part(user, game) { return none }
     games.view_of(db, user, id, game)
   })
 
-  page.items
+  GamePage { games: page.items, next: page.next }
 }
 
 // The members whom the host could seat at this table, and whose names have `text` in them.

@@ -22,8 +22,8 @@ test "each game is in the right list for each person" {
     expect ids(ann.send(Server.lobby.unfinished())) == [running, private]
     expect ids(bo.send(Server.lobby.unfinished())) == [running]
     expect ids(bo.send(Server.lobby.finished(none)).games) == [over]
-    expect bo.send(Server.lobby.open_games()).is_empty()
-    expect ids(cy.send(Server.lobby.open_games())) == [running]
+    expect bo.send(Server.lobby.open_games(none)).games.is_empty()
+    expect ids(cy.send(Server.lobby.open_games(none)).games) == [running]
     expect cy.send(Server.lobby.unfinished()).is_empty()
     expect cy.send(Server.lobby.finished(none)).games.is_empty()
   })

@@ -1,7 +1,7 @@
 // The list of other people's open games, on the first screen.
 import random
 import test_tabs { css }
-import server/scenarios { TestClient, wait }
+import server/scenarios { TestClient, becomes_true, wait }
 import ../share/computers { Computer }
 import ./account { joined }
 import ./game { Title }
@@ -42,6 +42,20 @@ test "tables with a free seat come before twelve games that started later" {
       == ["Bo's", "Cy's", "1", "12", "11", "10", "9", "8", "7", "6", "5", "4"]
     tab.click("More open games")
     expect tab.texts(css(titles)) == ["3", "2"] and not tab.is_visible("More open games")
+  })
+}
+
+test "a later page whose games have gone still leads back to the first" {
+  play(() => {
+    ann = joined("ann")
+    ids = List.filled_by(13, i => table_of(ann, "{i}", 1))
+    tab = joined("di").open_tab("/")
+    tab.click("More open games")
+    expect tab.texts(css(titles)) == ["0"]
+    ann.send(Server.hosting.delete(ids[0]))
+    expect becomes_true(5s, () => tab.is_visible("There are no more."))
+    tab.click("First open games")
+    expect tab.count(css(titles)) == 12 and not tab.is_visible("More open games")
   })
 }
 

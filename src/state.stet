@@ -36,7 +36,7 @@ pub data GameIndexes {
   unfinished_by_member: store.Index<Text>,
   finished_by_host: store.Index<(Text, Moment)>,
   finished_by_member: store.Index<(Text, Moment)>,
-  open_and_unfinished: store.Index<Moment>,
+  open_and_unfinished: store.Index<(Bool, Moment)>,
   rematch_of: store.Index<Text>,
   computer_moves: store.Due,
 }
@@ -53,7 +53,9 @@ pub GameIndexes is store.Indexes<Text, Private<Game>> {
 
     @unfinished_by_host.add(game.host_id)
     for id in game.members() { @unfinished_by_member.add(id) }
-    if game.is_open { @open_and_unfinished.add(game.turn_began) }
+    if game.is_open {
+      @open_and_unfinished.add((game.has_free_seat(), game.turn_began))
+    }
 
     // The pause lets people see one move land before the next.
     if game.computer_to_move() is not none { @computer_moves.add(game.turn_began + 1s) }

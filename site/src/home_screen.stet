@@ -8,10 +8,10 @@ import ./game_card { GameCards }
 import ./layout { Shell }
 import ./status
 
-// `before` picks a page of finished games.
-view HomeScreen(before: Text? = none) at "/" in Shell {
+// `before` picks a page of finished games, and `open` a page of open ones.
+view HomeScreen(before: Text? = none, open: Text? = none) at "/" in Shell {
   live unfinished = await Server.lobby.unfinished()
-  live open_games = await Server.lobby.open_games()
+  live open_games = await Server.lobby.open_games(open)
   live finished = await Server.lobby.finished(before)
   live waiting = @unfinished.count(game => status.waits_for_me(game))
 
@@ -37,10 +37,20 @@ view HomeScreen(before: Text? = none) at "/" in Shell {
       />
     }
     <Practice/>
-    if not @open_games.is_empty() {
-      <section>
+    if not @open_games.games.is_empty() or open is not none {
+      <section id="open-games">
         <h2>"Open games " <small class="muted">"Take a seat, or watch."</small></h2>
-        <GameCards id="open" games={@open_games}/>
+        if @open_games.games.is_empty() {
+          <p class="muted">"There are no more."</p>
+        } else {
+          <GameCards id="open" games={@open_games.games}/>
+        }
+        <nav class="row" aria-label="Pages of open games">
+          if open is not none { <a href="/#open-games">"First open games"</a> }
+          if @open_games.next is some(next) {
+            <a href="/?open={next}#open-games" class="end">"More open games"</a>
+          }
+        </nav>
       </section>
     }
     if not @finished.games.is_empty() {
