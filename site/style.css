@@ -35,11 +35,16 @@
 }
 .token::before { content: var(--mark); font-size: 0.65em }
 
+/* The name of a game or a member can be one word that's wider than a phone. */
+hgroup, [role=alert], .alert { overflow-wrap: anywhere }
+.alert.stack button { height: auto; white-space: normal }
+
 .math { font-family: var(--font-math); white-space: nowrap }
 .brand { font-family: var(--font-heading) }
 .logo { flex: none; width: 1.4rem; height: 1.4rem }
 .logo > * { fill: var(--seat) }
 .me { display: flex; align-items: center; gap: 0.5rem; color: inherit; text-decoration: none }
+.me .wide-only { max-width: min(12vw, 14rem); overflow: hidden; text-overflow: ellipsis; white-space: nowrap }
 
 /* A map or a picture, beside what goes with it. */
 .beside-map { display: grid; gap: 2.5rem; align-items: start }

@@ -1,7 +1,7 @@
 .match { display: grid; gap: 1rem; width: 100%; max-width: 75rem; margin-inline: auto; padding: 1rem 0.75rem 2rem }
 .summary, .details { display: grid; gap: 0.85rem; align-content: start; min-width: 0 }
-h1 { font-size: 1.4rem; overflow-wrap: anywhere }
-.headline { color: var(--foreground); font-size: 1.05rem; overflow-wrap: anywhere }
+h1 { font-size: 1.4rem }
+.headline { color: var(--foreground); font-size: 1.05rem }
 .headline.mine { color: var(--primary-text); font-weight: 700 }
 .summary hgroup { display: flex; flex-wrap: wrap; align-items: baseline; justify-content: space-between; gap: 0 1rem }
 .details > :global(*) { min-width: 0 }
