@@ -79,7 +79,7 @@ test "each other kind of point is explained" {
     expect explanation(tab) == [
       "−3i = −i × 3",
       "This is a prime, and Ada has claimed it.",
-      "It divides 8 points on this board, counting itself.",
+      "It divides 8 points on this board, counting itself but not 0.",
       "It's in a region of 3, and their largest has 4.",
     ]
     expect tab.count(css(".cell.related")) == 8
@@ -93,6 +93,17 @@ test "each other kind of point is explained" {
     ] {
       tab.click(cell(re, im))
       expect explanation(tab)[..2] == [equation, verdict]
+    }
+  })
+}
+
+test "a prime's count of the points that it divides says that it leaves out 0" {
+  play(() => {
+    tab = open_tab("/rules")
+    for (re, im, count) in [(1, 1, 40), (3, 0, 8)] {
+      tab.click(cell(re, im))
+      expect explanation(tab)[2]
+        == "It divides {count} points on this board, counting itself but not 0."
     }
   })
 }
