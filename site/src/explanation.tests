@@ -1,4 +1,4 @@
-import ../../share/board { Board, max_reach }
+import ../../share/board { Board, Shape, max_reach, min_reach }
 
 // Multiplies out a term such as "−i", "3²" or "(1 + i)⁵". Its base has to be one of `points`.
 fn value_of(term: Str, points: [Gaussian]) -> Gaussian {
@@ -22,5 +22,20 @@ test "each point's equation, read as it's written, multiplies back to it" {
     var total = gaussian.one
     for term in (right else left).split_text(" × ") { total = total.times(value_of(term, points)) }
     expect left == point.text() and total == point
+  }
+}
+
+test "each prime's count, read as it's written, is of the points that it divides, on every board" {
+  for shape in Shape.all {
+    for size in min_reach..=max_reach {
+      board = Board { shape, reach: size }
+      (position, points) = (Position(board, [], Map()), board.points())
+      for prime in points.filter(point => factoring.is_prime(point)) {
+        written = reach(position, prime)
+        counted = points.filter(point => point != gaussian.zero or not written.contains("not 0"))
+        expect written.words().list()[2].to_int()
+          == counted.count(point => point.divided_by(prime) is not none)
+      }
+    }
   }
 }
