@@ -34,7 +34,7 @@ pub fn Survey.new(board: Board) -> Survey {
   Survey { factors }
 }
 
-// How many of the board's points an upright prime divides.
+// How many of the board's points an upright prime divides, apart from 0.
 pub fn Survey.multiple_count(self, prime: Gaussian) -> Int {
   @factors.count((_, primes) => primes.has(prime))
 }

@@ -92,7 +92,7 @@ fn win(position: Position, point: Gaussian) -> Text {
 
 fn reach(position: Position, prime: Gaussian) -> Text {
   count = position.survey.multiple_count(prime.upright())
-  "It divides {count.with_noun("point", "points")} on this board, counting itself."
+  "It divides {count.with_noun("point", "points")} on this board, counting itself but not 0."
 }
 
 fn region_note(position: Position, point: Gaussian, seat: Seat) -> Text {
