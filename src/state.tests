@@ -75,6 +75,12 @@ test "whoever sets up a game hosts it, and its board is fixed" {
   expect not is_allowed("ann", table(), widened)
 }
 
+test "a rematch can't forget its first game as it starts" {
+  rematch = Game { ..table(), rematch_of: "first" }
+  expect is_allowed("ann", rematch, Game { ..started(), rematch_of: "first" })
+  expect not is_allowed("ann", rematch, started())
+}
+
 // Ann has hosted this many games with Bo, which all ended at the start of the clock.
 fn with_finished(count: Int) -> State {
   var state = State {}
