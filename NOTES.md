@@ -28,7 +28,8 @@ The game:
 - A player's score is the size of their largest connected region. Only sides connect, and corners don't.
 - A game ends when every prime is claimed, or when all but one player have resigned.
 - Nobody is made to resign, unless they've kept the others waiting for three days. That's counted from when their turn began, and someone else's resigning doesn't restart it. An outage counts toward it.
-- A finished game never changes.
+- A finished game never changes, and has at most one rematch.
+- A game's title never changes, and nor does the game that it's a rematch of.
 
 ## Other rules that a player would notice
 - A name has at most 30 characters, and a game's name 60. Nobody can take a computer's name, "You" or "A former member".
@@ -47,4 +48,4 @@ The game:
 - A practice game is against one computer, on the 11 × 11 square with 1 + i wild, and the member opens.
 - A member can host 20 unfinished games at once.
 - A member who hosted 100 or more games that ended in the last 24 hours is refused a new table, practice game or rematch, and is told why. A game that ended exactly 24 hours ago no longer counts.
-- A finished game has at most one rematch, on the same board, with the first player moved to the last seat. Whoever asks first is its host, and may change its seats. It's open if the first game was. Someone from the first game who has no seat at a private rematch is told that there is one if they ask, and nothing more.
+- A rematch is on the same board, with the first player moved to the last seat. Whoever asks first is its host, and may change its seats. It's open if the first game was. If its table is deleted, another can be asked for. Someone from the first game who has no seat at a private rematch is told that there is one if they ask, and nothing more.

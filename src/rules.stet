@@ -16,6 +16,13 @@ pub fn Change.keeps_its_host(self) -> Bool {
   after.host_id == before.host_id and after.board == before.board
 }
 
+// A unique index gives a game one rematch at most, so long as a rematch stays tied to it.
+pub fn Change.keeps_its_title_and_origin(self) -> Bool {
+  before = @before else return true
+  after = @after else return true
+  after.title == before.title and after.rematch_of == before.rematch_of
+}
+
 // Anyone but the host may only take the last seat, or give up their own.
 pub fn Change.is_seated_by_host(self) -> Bool {
   before = @before else return true

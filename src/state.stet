@@ -118,6 +118,10 @@ pub State is saved_state.Stored {
     kept_host = tx.keeps_rule("whoever sets up a game hosts it, and its board is fixed", same_host)
     proved require kept_host
 
+    same_origin = all_games(before.games, games, tx, change => change.keeps_its_title_and_origin())
+    kept_origin = tx.keeps_rule("a game keeps its title, and what it's a rematch of", same_origin)
+    proved require kept_origin
+
     // This only looks at new games, so it can't stop one that's already set up.
     is_paced = games.all_changes(before.games, (_, old_row, _) => {
       old_row is not none or before.ended_in_last_day(tx.user_id, tx.now) < 100

@@ -75,6 +75,19 @@ test "whoever sets up a game hosts it, and its board is fixed" {
   expect not is_allowed("ann", table(), widened)
 }
 
+test "a game keeps its title, and what it's a rematch of" {
+  (earlier, later) =
+    each((table(), table()), (table(), started()), (started(), with_claims([(0, 1, 1)])))
+  origins: List<Text?> = [none, "first", "other"]
+  for was in origins {
+    before = Game { ..earlier, rematch_of: was }
+    expect not is_allowed("ann", before, Game { ..later, rematch_of: was, title: "Monday" })
+    for now in origins {
+      expect is_allowed("ann", before, Game { ..later, rematch_of: now }) == (now == was)
+    }
+  }
+}
+
 test "a rematch can't forget its first game as it starts" {
   rematch = Game { ..table(), rematch_of: "first" }
   expect is_allowed("ann", rematch, Game { ..started(), rematch_of: "first" })
@@ -257,4 +270,5 @@ test "a finished game never changes" {
   finished = with_claims([], resigned: [0])
   expect not is_allowed("bo", finished, with_claims([], resigned: [0, 1]))
   expect not is_allowed("ann", finished, Game { ..finished, title: "Never happened" })
+  expect not is_allowed("ann", finished, Game { ..finished, accepted: ["bo", "ann"] })
 }
