@@ -3,6 +3,7 @@
 ## Open questions
 - **Should 1 + i be claimable?** It divides half of the board. By the spec's rules, whoever opens takes it and wins: with perfect play by two on the 11 × 11 square, 15 to 1. If nobody may claim it, that's 5 to 3. The spec's rules are the default, and a host can choose the house rule "1 + i stays wild". The owner may want that as the default.
 - **Should level scores be settled?** Here, players who are level on the best score share the win.
+- **Should an acceptance end when its member is disabled?** Here it lasts until they leave or are unseated. So a game can start with someone who accepted and then lost their sign-in, and the others wait three days to drop them.
 
 ## Rules that always hold
 Who may see and do what:
@@ -36,7 +37,7 @@ The game:
 - A host who searches for a member is offered eight at most, and first the one whose whole name they typed.
 - A member who is seated by someone else, by hand or at a rematch, accepts the seat or declines it by leaving. A start is refused until all have accepted, and the refusal names those who haven't.
 - At a table that was saved before members were asked, only the host and computers have accepted. A game that had started by then goes on.
-- No mail is sent about games, so players find their turns on the first screen.
+- No mail is sent about games, so players find their turns and invitations at the top of the first screen.
 - The first screen lists other people's open games, twelve at a time. The tables that have a free seat and haven't started come first, from the one that was set up last. The rest follow, from the one that was active last.
 - A board is a square or a disc around 0, or the square's upper right quarter. It reaches 4 to 9 steps from 0.
 - Turns go round the seats in order, and nobody can pass. So the first seats may get one more prime than the last.

@@ -2,7 +2,7 @@
 
 A territory game on the Gaussian integers, for two to four players. They take turns claiming primes, every other point goes to whoever holds the most of its prime factors, and the largest connected region wins.
 
-A host chooses a board, and seats members or computer players, or opens the table to anyone. The board follows the game live. It explains any point's ownership, previews a claim before it's made, and can look back at each earlier turn. The page /rules teaches the game, and NOTES.md has the rules in full, with the questions that the spec leaves open.
+A host chooses a board, and invites members, seats computer players, or opens the table to anyone. The board follows the game live. It explains any point's ownership, previews a claim before it's made, and can look back at each earlier turn. The page /rules teaches the game, and NOTES.md has the rules in full, with the questions that the spec leaves open.
 
 It's a web page and its server, written in Stet. The tests need Node 22.15 or later, Chromium and Python 3.
 
@@ -19,14 +19,17 @@ Of every change that the server can make (src/rules.stet). These are also checke
 - Only the player whose turn it is can claim, and only the server claims for a computer. A claim is never taken back.
 - Only the primes of a game's own board can be claimed, each once, together with its rotations.
 - Only the host seats other people, orders the seats, opens a table, starts a game or deletes it.
-- A game's board never changes. Once it has started, nor do its seats or who may watch it, and it's never deleted.
+- No game starts until each member in it, apart from its host, has accepted their seat. Nobody can accept for someone else, and an acceptance is kept for as long as its member has the seat.
+- A member gets no new game while 100 or more that they hosted are counted as having ended in the last 24 hours. The counting is only tested.
+- A game's board and title never change, and nor does the game that it's a rematch of. Once it has started, nor do its seats or who may watch it, and it's never deleted.
 - Nobody is made to resign until their turn has lasted three days by the server's clock, and then only by the host or a player who's still in. Nothing restarts or shortens a turn's time.
 - A finished game never changes.
 - Only staff can set someone else's name.
 
 Of a fair request (src/acceptance.stet):
 - A claim of a free prime, made in turn from a screen that's up to date, is accepted, and that prime is the one that's saved.
-- A player can resign, drop an idle player, take a free seat at an open table, or leave a table. A host can start a game that has two or more players.
+- A player can resign, drop an idle player, take a free seat at an open table, accept a seat, or leave a table. A host can start a game that has two or more players, once all have accepted.
+- None of those depends on the daily limit.
 
 Of the game's arithmetic (share/). How the page shows these answers is only tested.
 - A board has just the points of its shape. It offers each of its primes once, apart from a wild 1 + i.
@@ -44,6 +47,7 @@ Of who sees a game:
 ## What's checked at run time
 A change that would break one of these saves nothing.
 - A game has at most four players, and at least two once it has started. Nobody has two seats.
+- An acceptance ends when its member leaves or is unseated.
 - Nobody takes a name that differs from another member's only in case, extra spaces or invisible characters.
 - A game has at most one rematch.
 
@@ -51,10 +55,12 @@ A change that would break one of these saves nothing.
 - That every factor of a board's points is among the primes that it offers. That's tried for every point of every board.
 - That the server accepts the other fair requests, words its refusals well, and copes with races, lost replies, crashes and restarts.
 - That a host finds a member by their name, and that nobody takes a computer's name.
-- The limit of 20 games, and how a rematch or a practice game is set up.
+- The limit of 20 games, that a member under the daily limit gets a new game, and how a rematch or a practice game is set up.
+- The order and the pages of the open games.
+- That a table and a game which were saved before members were asked still work. test/before_invitations/ has that release's data.
 - That a visitor is refused, and that no list or other reply gives away a private game, its moves, or an email address.
 - That a computer always finds a move, and how well it plays.
-- Sending a game to the page, and all that the page draws from it: colors, scores, previews, explanations and lists. Each point's written equation is multiplied out, on the largest board.
+- Sending a game to the page, and all that the page draws from it: colors, scores, previews, explanations, invitations and lists. The longest names are tried on screens from 320 pixels wide. Each point's written equation is multiplied out, on the largest board.
 - Accounts, which came with Stet's starter. The search for requests that break a rule never gets to set a password, since that takes a mailed code.
 
 ## Limits
@@ -75,6 +81,8 @@ The page uses Stet's look, sortable, combobox, dialog, toasts, relative_time, av
 
 ## Putting it online
 Stet's pages are experimental, and `stet doc KNOWN.pages` lists their known bugs.
+
+Take a backup before you upgrade from a release in which members weren't asked to accept their seats. That release won't start on data that has an acceptance.
 
 For a hosting service, run `stet release --verify --target x86_64-linux-gnu` and then `stet deploy docker`, which adds a Dockerfile and out/backup. Ship everything in out/, and give it these settings. `stet doc DEPLOY BACKUPS` has the rest.
 - HOST=0.0.0.0 serves other machines, and PORT is 8080 by default. HOSTS lists the names that people call it by, separated by commas, such as notes.example.com or a router's nas.lan or nas.fritz.box. The server refuses any other, apart from an address or a local name such as localhost.
