@@ -1,0 +1,34 @@
+#!/usr/bin/env python3
+"""Has one account try to start and resign 1,000 practice games, eight at a time, on the built server."""
+import concurrent.futures
+import json
+import urllib.error
+
+from built_server import EMAIL, PASSWORD, call, start_server, wait_until_serving
+
+AT_ONCE = 8
+
+
+def is_played(_):
+    try:
+        game = call("hosting/practice", computer="fermat")
+    except urllib.error.HTTPError as error:
+        assert "the limit of 100" in json.load(error)["message"]
+        return False
+    call("playing/resign", id=game)
+    return True
+
+
+server = start_server()
+try:
+    wait_until_serving()
+    call("account/sign_in", email=EMAIL, password=PASSWORD)
+    with concurrent.futures.ThreadPoolExecutor(AT_ONCE) as pool:
+        played = sum(pool.map(is_played, range(1000)))
+
+    # Those that had started when the hundredth ended can still be finished.
+    assert 100 <= played < 100 + AT_ONCE, played
+    assert call("lobby/unfinished") == []
+finally:
+    server.kill()
+    server.wait()
