@@ -96,6 +96,9 @@ pub fn Board.primes(self) -> List<Gaussian> {
   // A game ends when it has as many claims as primes, so one that came twice would stall it.
   claim result.all_distinct(prime => prime)
 
+  // So each round of a series has something for its opener to claim.
+  claim not result.is_empty()
+
   @points()
     .filter(point => point == point.upright() and factoring.is_prime(point) and not @is_wild(point))
     .sorted_by(prime => (prime.norm(), prime.im))

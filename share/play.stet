@@ -1,4 +1,4 @@
-// The course of a game: whose turn it is, what's been claimed, and who has won.
+// The course of a game: which round it's in, whose turn it is, and what's been claimed.
 import ./board { Board }
 import ./gaussian { Gaussian, are_rotations }
 import ./ownership { Holders, Seat, max_players }
@@ -14,19 +14,41 @@ pub type PlayerCount = Int where min_players <= it <= max_players
 // `prime` is upright, and stands for all four of its rotations.
 pub data Claim { seat: Seat, prime: Gaussian }
 
-// `primes` has all that the board offers, whether or not they've been claimed.
+// A series has a round for each seat, and a single game has just one.
+pub table Format | label: Str {
+  series         | "Series"
+  single         | "Single game"
+}
+
+// `primes` has all that the board offers, whether or not they've been claimed. `claims` are this
+// round's, and `earlier` has those of each round before it. A round that wasn't played has none.
 pub data Play {
   primes: List<Gaussian>,
   player_count: PlayerCount,
   claims: List<Claim> = [],
   resigned: List<Seat> = [],
+  format: Format = :single,
+  earlier: List<List<Claim>> = [],
 }
 
-pub fn Play.new(board: Board, player_count: PlayerCount) -> Play {
+pub fn Play.new(board: Board, player_count: PlayerCount, format: Format = :single) -> Play {
   claim result.primes == board.primes() and result.player_count == player_count
   claim result.claims.is_empty() and result.resigned.is_empty()
+  claim result.format == format and result.earlier.is_empty()
 
-  Play { primes: board.primes(), player_count }
+  Play { primes: board.primes(), player_count, format }
+}
+
+// Rounds count from 0, so in a series this is also the opener's seat.
+pub fn Play.round(self) -> Int { @earlier.size }
+
+pub fn Play.round_count(self) -> Int {
+  if @format is :series { @player_count } else { 1 }
+}
+
+// A round that hasn't begun has none.
+pub fn Play.claims_in(self, round: Int) -> List<Claim> {
+  if round == @round() { @claims } else { @earlier.get(round) else [] }
 }
 
 pub fn Play.is_in(self, seat: Int) -> Bool {
@@ -45,18 +67,49 @@ pub fn Play.contenders(self) -> List<Seat> {
 pub fn Play.is_over(self) -> Bool {
   claim result == @has_ended()
 
-  @turn() is none
+  @turn() is none and not @has_another_round()
 }
 
-// The primes have run out, or all but one player have resigned.
+// All but one player have resigned, or this round has ended and nobody is left to open another.
 pub spec fn Play.has_ended(self) -> Bool {
-  @claims.size >= @primes.size or not any first in 0..@player_count {
+  not @has_rivals()
+    or (@has_round_ended() and not any later in @round() + 1..@round_count() { @is_in(later) })
+}
+
+// The primes have run out, the round isn't played, or it's been cut short.
+pub spec fn Play.has_round_ended(self) -> Bool {
+  @claims.size >= @primes.size
+    or (@format is :series and @claims.is_empty() and @resigned.has(@round()))
+    or not @has_rivals()
+}
+
+pub spec fn Play.has_rivals(self) -> Bool {
+  any first in 0..@player_count {
     any second in 0..first { @is_in(first) and @is_in(second) }
   }
 }
 
-// `has_ended` only counts the claims. If each was for a different one of the game's primes, as the
-// server's rules make sure, then they run out just when none is left.
+fn Play.has_another_round(self) -> Bool {
+  opener = @next_after(@round()) else return false
+  @format is :series and opener > @round() and @next_after(opener) != opener
+}
+
+// If this round has ended, begins the next one that's to be played. It isn't part of `make_claim`,
+// so that a computer can try out a round's last claim and see the board that it leaves.
+pub fn Play.move_on(edit self) {
+  claim identical(self, Play { ..old self, claims: @claims, earlier: @earlier })
+  claim every round: Int { @claims_in(round) == old @claims_in(round) }
+  claim if old @has_round_ended() and not old @has_ended() {
+    @round() > old @round() and @claims.is_empty() and @turn() == @round()
+  } else {
+    identical(self, old self)
+  }
+
+  while @turn() is none and @has_another_round() { @earlier.push(replace(edit @claims, [])) }
+}
+
+// `has_round_ended` only counts the claims. If each was for a different one of the game's primes,
+// as the server's rules make sure, then they run out just when none is left.
 pub proof fn primes_run_out_when_all_are_claimed(play: Play) {
   require play.primes.all_distinct(prime => prime), play.claims.all_distinct(made => made.prime)
   require every made in play.claims { play.primes.has(made.prime) }
@@ -72,15 +125,16 @@ pub proof fn primes_run_out_when_all_are_claimed(play: Play) {
   }
 }
 
-// How many other seats come before this one, going round from whoever claimed last.
+// How many other seats come before this one, going round from whoever claimed last, or else
+// starting with the opener.
 pub spec fn Play.seats_before(self, seat: Seat) -> Int {
-  latest = @claims.last() else return seat
+  latest = @claims.last() else return (seat - @round()).floor_mod(@player_count)
   (seat - latest.seat - 1).floor_mod(@player_count)
 }
 
-// Returns none once the game is over.
+// Returns none once the round has ended.
 pub fn Play.turn(self) -> Seat? {
-  claim (result is none) == @has_ended()
+  claim (result is none) == @has_round_ended()
   claim if result is some(seat) { seat < @player_count and not @resigned.has(seat) }
 
   // Nobody who is still in is passed over.
@@ -90,23 +144,26 @@ pub fn Play.turn(self) -> Seat? {
     }
   }
 
-  // Nobody moves twice in a row.
+  // Nobody moves twice in a row in one round.
   claim if result is some(seat) and @claims.last() is some(latest) { seat != latest.seat }
 
-  // While everyone is still in, turns go round the table from the first seat, until the primes run
-  // out.
+  // While everyone is still in, turns go round the table from the opener, until the primes run out.
   claim if @resigned.is_empty() {
     if @claims.size >= @primes.size {
       result is none
     } else if @claims.last() is some(latest) {
       result is some(seat) and seat == (latest.seat + 1) % @player_count
     } else {
-      result == 0
+      result is some(seat) and seat == @round() % @player_count
     }
   }
 
   if @claims.size >= @primes.size { return none }
-  seat = try @next_after(if @claims.last() is some(latest) { latest.seat } else { -1 })
+  if @format is :series and @claims.is_empty() and @resigned.any(seat => seat == @round()) {
+    return none
+  }
+
+  seat = try @next_after(if @claims.last() is some(latest) { latest.seat } else { @round() - 1 })
   if @next_after(seat) == seat { none } else { seat }
 }
 
@@ -160,7 +217,7 @@ pub fn Play.make_claim(edit self, seat: Seat, point: Gaussian) {
   @claims.push(Claim { seat, prime: point.upright() })
 }
 
-// Those who would win if the game ended with this territory. Several share the win if they're
+// Those who would win if a single game ended with this territory. Several share the win if they're
 // level.
 pub fn Play.leaders(self, territory: Territory) -> List<Seat> {
   claim every seat in 0..max_players {

@@ -64,3 +64,44 @@ test "players who are level share the win" {
   play.make_claim(1, Gaussian(1, 4))
   expect play.leaders(Territory(Survey(small), play.holders())) == [0, 1]
 }
+
+// Plays to the end, and returns the seats that claimed in each round.
+fn seats_by_round(take play: Play) -> List<List<Seat>> {
+  play.move_on()
+  while not play.is_over() {
+    _ = advance(edit play)
+    play.move_on()
+  }
+
+  List.filled_by(play.round_count(), round => play.claims_in(round).map(made => made.seat))
+}
+
+test "each seat opens a round of a series, and turns go round from the opener" {
+  expect seats_by_round(Play(small, 3, :series))
+    == [[0, 1, 2, 0, 1, 2, 0, 1], [1, 2, 0, 1, 2, 0, 1, 2], [2, 0, 1, 2, 0, 1, 2, 0]]
+  expect seats_by_round(Play(small, 3, :single)) == [[0, 1, 2, 0, 1, 2, 0, 1]]
+}
+
+test "a round isn't played if its opener has resigned, and the others keep their numbers" {
+  leaver = Seat(each(0..4))
+  var play = Play(small, 4, :series)
+  play.resigned.push(leaver)
+  for round, seats in seats_by_round(play) {
+    expect if round == leaver { seats.is_empty() } else { seats[0] == round and seats.size == 8 }
+    expect not seats.has(leaver)
+  }
+}
+
+test "a round goes on if its opener resigns after its first claim" {
+  var play = Play(small, 3, :series)
+  _ = advance(edit play)
+  play.resigned.push(0)
+  expect seats_by_round(play)[0] == [0, 1, 2, 1, 2, 1, 2, 1]
+}
+
+test "a series ends at once when one player is left, even if they have yet to open" {
+  var play = Play(small, 2, :series)
+  _ = advance(edit play)
+  play.resigned.push(0)
+  expect seats_by_round(play) == [[0], []]
+}
