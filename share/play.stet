@@ -51,6 +51,11 @@ pub fn Play.claims_in(self, round: Int) -> List<Claim> {
   if round == @round() { @claims } else { @earlier.get(round) else [] }
 }
 
+// One of its rounds, as if that were a single game.
+pub fn Play.round_alone(self, round: Int) -> Play {
+  Play { ..self, claims: @claims_in(round), format: :single, earlier: [] }
+}
+
 pub fn Play.is_in(self, seat: Int) -> Bool {
   claim result == (0 <= seat < @player_count and not @resigned.has(seat))
 
