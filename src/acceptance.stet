@@ -19,6 +19,7 @@ pub fn a_fair_claim_is_saved(
   id: Text,
   point: Gaussian,
   seen_claims: Seen<Int>,
+  seen_round: Seen<Int>,
 ) -> ProofOnly<Bool> fails nothing {
   claim result
 
@@ -31,8 +32,9 @@ pub fn a_fair_claim_is_saved(
     and play.primes.has(point.upright())
     and not (any made in play.claims { are_rotations(made.prime, point) })
     and seen_claims.value == play.claims.size
+    and seen_round.value == play.round()
 
-  playing.make_claim(user, edit db, edit tx, id, point, seen_claims) catch _ {
+  playing.make_claim(user, edit db, edit tx, id, point, seen_claims, seen_round) catch _ {
     return proof_only(not is_fair)
   }
 
@@ -42,7 +44,7 @@ pub fn a_fair_claim_is_saved(
       and before?.play is some(was)
       and was.turn() is some(seat)
       and saved_game(db, id)?.play is some(now)
-      and now.claims == was.claims + [Claim { seat, prime: point.upright() }],
+      and now.claims_in(was.round()) == was.claims + [Claim { seat, prime: point.upright() }],
   )
 }
 
@@ -50,8 +52,10 @@ pub fn a_player_can_resign(user: User, edit db: State, edit tx: Tx, id: Text) ->
     fails nothing {
   claim result
 
-  spec is_fair =
-    saved_game(db, id) is some(game) and game.play?.turn() is not none and is_still_in(user, game)
+  spec is_fair = saved_game(db, id) is some(game)
+    and game.play is some(play)
+    and not play.has_ended()
+    and is_still_in(user, game)
   playing.resign(user, edit db, edit tx, id) catch _ { return proof_only(not is_fair) }
   proof_only(is_fair and saved_game(db, id) is some(after) and not is_still_in(user, after))
 }

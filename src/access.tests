@@ -49,7 +49,7 @@ test "nobody else can tell what's played in a private game, even an admin" with 
   set_time_limit(5m)
   two_worlds.run(play, worlds => {
     (ann, bo) = (joined("ann"), joined("bo"))
-    id = ann.send(Server.hosting.create("Secret", small_board))
+    id = ann.send(Server.hosting.create("Secret", small_board, :single))
     ann.send(Server.hosting.seat(id, :computer(:germain)))
     start_game(ann, id)
     _ = worlds.secretly_either(
@@ -70,7 +70,7 @@ test "nobody else can tell that a private game has been set up" with scenarios {
     _ = worlds.secretly(
       owner: ann,
       outsiders: [bo, signed_in("admin"), anonymous()],
-      () => ann.post_call(Server.hosting.create("Secret", small_board)),
+      () => ann.post_call(Server.hosting.create("Secret", small_board, :single)),
     )
 
     play_alone(bo)
@@ -101,14 +101,16 @@ fn set_up_users(name: Str) -> Customer {
   expect signed_out.post("/_calls/sign_out", "").status() == 204
   ((clerk, _), (leaver, leaver_id)) =
     (invited("clerk-{name}", :staff), invited("left-{name}", :staff))
-  id = user.send(Server.hosting.create("{name}'s game", small_board))
+  id = user.send(Server.hosting.create("{name}'s game", small_board, :single))
   seat_guests(user, id, leaver_id)
-  started = user.send(Server.hosting.create("{name}'s match", small_board))
+  started = user.send(Server.hosting.create("{name}'s match", small_board, :single))
   seat_guests(user, started, leaver_id)
   leaver.send(Server.hosting.accept(started))
   start_game(user, started)
   claim_point(user, started, 1, 1)
-  user.send(Server.hosting.delete(user.send(Server.hosting.create("Mistake", small_board))))
+  user.send(
+    Server.hosting.delete(user.send(Server.hosting.create("Mistake", small_board, :single)))
+  )
   finished = user.send(Server.hosting.practice(:fermat))
   user.send(Server.playing.resign(finished))
   stall_a_game(user, name, leaver, leaver_id)
@@ -135,7 +137,7 @@ fn set_up_search(name: Str) -> Customer {
   guest.send(Server.hosting.leave(id))
 
   // The search can't replay a leaver's acceptance, so it needs a start that waits for this guest.
-  accepted = host.send(Server.hosting.create("{name}'s invitation", small_board))
+  accepted = host.send(Server.hosting.create("{name}'s invitation", small_board, :single))
   host.send(Server.hosting.seat(accepted, :member(guest_id)))
   guest.send(Server.hosting.accept(accepted))
   start_game(host, accepted)
@@ -155,7 +157,10 @@ fn set_up_search(name: Str) -> Customer {
 
 // Drops a guest who is idle, and leaves another game in which they could be.
 fn stall_a_game(host: TestClient, name: Str, guest: TestClient, guest_id: Str) {
-  ids = List.filled_by(2, _ => host.send(Server.hosting.create("{name}'s wait", small_board)))
+  ids = List.filled_by(
+    2,
+    _ => host.send(Server.hosting.create("{name}'s wait", small_board, :single)),
+  )
   for id in ids {
     host.send(Server.hosting.seat(id, :member(guest_id)))
     guest.send(Server.hosting.accept(id))
@@ -178,7 +183,7 @@ fn seat_guests(host: TestClient, id: Str, guest_id: Str) {
 
 // Makes the calls that two_worlds can't make up by itself.
 fn play_alone(member: TestClient) {
-  id = member.send(Server.hosting.create("Practice", small_board))
+  id = member.send(Server.hosting.create("Practice", small_board, :single))
   member.send(Server.hosting.seat(id, :computer(:fermat)))
   member.send(Server.hosting.reorder(id, :computer(:fermat), none))
   member.send(Server.hosting.unseat(id, :computer(:gauss)))

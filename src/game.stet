@@ -3,7 +3,7 @@ import calls
 import ../share/board { Board }
 import ../share/computers { Computer }
 import ../share/ownership { Seat, max_players }
-import ../share/play { Play }
+import ../share/play { Format, Play }
 
 pub type Title = Text
   where not it.is_blank() and it.char_count() <= 60, "Give the game a name of up to 60 characters."
@@ -25,6 +25,7 @@ pub data Game {
   turn_began: Moment,
   rematch_of: Text? = none,
   accepted: List<Text> = [],
+  format: Format = :single,
 }
   where players.size <= max_players
     and players.all(player => players.count(other => other == player) == 1)
@@ -51,9 +52,11 @@ pub fn Game.play_in_progress(self) -> Play {
   play
 }
 
-// Someone who resigns out of turn doesn't give the player whose turn it is any more time.
+// Someone who resigns out of turn doesn't give the player whose turn it is any more time. But a new
+// round is a new turn, even for the player who ended the last.
 pub fn Game.advance(edit self, take play: Play, now: Moment) {
-  if play.turn() != @play?.turn() { @turn_began = now }
+  play.move_on()
+  if play.turn() != @play?.turn() or play.round() != @play?.round() { @turn_began = now }
   @play = play
 }
 

@@ -2,7 +2,7 @@
 import server/backend { User }
 import ../share/board { Board }
 import ../share/ownership { Seat }
-import ../share/play { Play }
+import ../share/play { Format, Play }
 import ./access
 import ./account
 import ./game { Game, Player }
@@ -17,6 +17,7 @@ pub data GameView {
   title: Text,
   host_name: Text,
   board: Board,
+  format: Format,
   is_open: Bool,
   players: List<NamedPlayer>,
   invited: List<Player>,
@@ -37,6 +38,7 @@ pub fn view_of(db: State, user: User, id: Str, game: Game) -> GameView {
     title: game.title,
     host_name: account.name_of(db, game.host_id),
     board: game.board,
+    format: game.format,
     is_open: game.is_open,
     players: game.players.map(player => NamedPlayer { player, name: name_of(db, player) }),
     invited: game.invited(),

@@ -3,6 +3,7 @@ import calls { ExportCall, Seen }
 import server/scenarios { TestClient }
 import ../share/board { Board }
 import ../share/gaussian { Gaussian }
+import ../share/play { Format, Play }
 import ./games { GameView }
 import ./hosting
 import ./playing
@@ -17,8 +18,13 @@ pub fn names_at(member: TestClient, id: Str) -> List<Text> {
 }
 
 // Sets up an open table, at which the guests then sit down in order. Returns its id.
-pub fn open_table(host: TestClient, guests: [TestClient], board: Board = small_board) -> Text {
-  id = host.send(Server.hosting.create("Friday", board))
+pub fn open_table(
+  host: TestClient,
+  guests: [TestClient],
+  board: Board = small_board,
+  format: Format = :single,
+) -> Text {
+  id = host.send(Server.hosting.create("Friday", board, format))
   host.send(Server.hosting.set_open(id, true))
   for guest in guests { guest.send(Server.hosting.sit_down(id)) }
   id
@@ -34,15 +40,42 @@ pub fn started_game(host: TestClient, guests: [TestClient], board: Board = small
   id
 }
 
+// The first player hosts it.
+pub fn started_series(players: [TestClient]) -> Text {
+  id = open_table(players[0], players[1..], format: :series)
+  start_game(players[0], id)
+  id
+}
+
+pub fn play_at(member: TestClient, id: Str) -> Play {
+  shown(member, id).play else panic("it has started")
+}
+
 pub fn claim_count(member: TestClient, id: Str) -> Int {
   shown(member, id).play?.claims.size else 0
 }
 
-// The call that a screen makes when it's showing `seen` claims.
-pub fn claiming(id: Str, re: Int, im: Int, seen: Int) -> ExportCall<()> {
-  Server.playing.make_claim(id, Gaussian(re, im), Seen.of(seen))
+// The call that a screen makes when it's showing `seen` claims. Rounds count from 0.
+pub fn claiming(id: Str, re: Int, im: Int, seen: Int, round: Int = 0) -> ExportCall<()> {
+  Server.playing.make_claim(id, Gaussian(re, im), Seen.of(seen), Seen.of(round))
 }
 
 pub fn claim_point(player: TestClient, id: Str, re: Int, im: Int) {
-  player.send(claiming(id, re, im, claim_count(player, id)))
+  seen = shown(player, id).play
+  player.send(claiming(id, re, im, seen?.claims.size else 0, seen?.round() else 0))
+}
+
+// Orders in which to claim the small board's primes, by their positions from the smallest.
+pub const in_order: List<Int> = [0, 1, 2, 3, 4, 5, 6, 7]
+pub const three_late: List<Int> = [0, 1, 2, 4, 3, 5, 6, 7]
+pub const last_two_swapped: List<Int> = [0, 1, 2, 3, 4, 5, 7, 6]
+
+// Has each of those primes claimed by whoever's turn it is. `players` are in the order of their
+// seats.
+pub fn take_turns(players: [TestClient], id: Str, positions: [Int]) {
+  for at in positions {
+    seen = play_at(players[0], id)
+    (seat, prime) = (seen.turn() else panic("the game is over"), seen.primes[at])
+    players[seat].send(claiming(id, prime.re, prime.im, seen.claims.size, seen.round()))
+  }
 }

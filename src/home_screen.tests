@@ -40,7 +40,7 @@ test "games that wait for the member come first, and each shows its scores and i
 test "an invitation is among the games that wait for the member, until they accept it" {
   play(() => {
     (ann, (bo, bo_id)) = (joined("ann"), invited("bo"))
-    id = ann.send(Server.hosting.create("Private", small_board))
+    id = ann.send(Server.hosting.create("Private", small_board, :single))
     ann.send(Server.hosting.seat(id, :member(bo_id)))
     running = started_game(ann, [copy bo])
     (tab, standings) = (bo.open_tab("/"), css("#unfinished .standing"))

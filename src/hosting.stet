@@ -4,7 +4,7 @@ import server/backend { Tx, User }
 import server/private_rows { Private }
 import ../share/board { Board }
 import ../share/computers { Computer }
-import ../share/play { Play, PlayerCount }
+import ../share/play { Format, Play, PlayerCount }
 import ../share/wording
 import ./access
 import ./game { Game, Player, Title }
@@ -23,9 +23,11 @@ export mutation create(
   edit tx: Tx,
   title: Title,
   board: Board,
+  format: Format,
 ) -> Text {
   players: List<Player> = [:member(user.id)]
-  add_game(edit db, edit tx, Game { title, host_id: user.id, board, players, turn_began: tx.now })
+  game = Game { title, host_id: user.id, board, format, players, turn_began: tx.now }
+  add_game(edit db, edit tx, game)
 }
 
 // Starts a game against a computer at once, in which the user opens. Returns its id.
@@ -153,7 +155,7 @@ export mutation start(user: User, edit db: State, edit tx: Tx, id: Text, seen: S
     fail calls.invalid("Waiting for {wording.list_names(invited)} to accept a seat.")
   }
 
-  game.advance(Play(game.board, count), tx.now)
+  game.advance(Play(game.board, count, game.format), tx.now)
   db.save(id, game)
 }
 

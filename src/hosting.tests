@@ -12,7 +12,7 @@ with scenarios
 test "a host seats people and computers, orders them, and starts the game" {
   play(() => {
     (ann, (bo, bo_id)) = (joined("ann"), invited("bo"))
-    id = ann.send(Server.hosting.create("Friday", small_board))
+    id = ann.send(Server.hosting.create("Friday", small_board, :single))
     expect start_game(ann, id) fails e and e.message == "Seat at least two players."
 
     for player in [Player.member(bo_id), :computer(:gauss), :member(bo_id), :computer(:fermat)] {
@@ -61,7 +61,7 @@ test "only the host arranges a table, and only until it starts" {
 test "a private table is hidden from a stranger, and from a player who has left" {
   play(() => {
     (ann, (bo, bo_id)) = (joined("ann"), invited("bo"))
-    id = ann.send(Server.hosting.create("Friday", small_board))
+    id = ann.send(Server.hosting.create("Friday", small_board, :single))
     expect bo.send(Server.hosting.sit_down(id)) fails e and e.kind is :not_found
     ann.send(Server.hosting.seat(id, :member(bo_id)))
     bo.send(Server.hosting.leave(id))
@@ -141,7 +141,7 @@ test "a member whose games ended a hundred times in a day sets up no more, but p
 
     wait(30m)
     for call in [
-      Server.hosting.create("Friday", small_board),
+      Server.hosting.create("Friday", small_board, :single),
       Server.hosting.practice(:fermat),
       Server.hosting.rematch(ended[0]),
     ] {
@@ -234,7 +234,7 @@ test "a rematch is only for a finished game's own players" {
 test "a host can't start a game with a member who was never asked" {
   play(() => {
     (ann, (bo, bo_id)) = (joined("ann"), invited("bo"))
-    id = ann.send(Server.hosting.create("Friday", small_board))
+    id = ann.send(Server.hosting.create("Friday", small_board, :single))
     ann.send(Server.hosting.seat(id, :member(bo_id)))
     expect start_game(ann, id) fails e and e.message == "Waiting for bo to accept a seat."
     expect shown(bo, id).play is none

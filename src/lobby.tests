@@ -14,7 +14,7 @@ fn ids(listed: [GameView]) -> List<Text> { listed.map(game => game.id) }
 test "each game is in the right list for each person" {
   play(() => {
     (ann, bo, cy) = (joined("ann"), joined("bo"), joined("cy"))
-    private = ann.send(Server.hosting.create("Private", small_board))
+    private = ann.send(Server.hosting.create("Private", small_board, :single))
     ann.send(Server.hosting.leave(private))
     (running, over) = (started_game(ann, [copy bo]), started_game(ann, [copy bo]))
     bo.send(Server.playing.resign(over))
@@ -92,7 +92,7 @@ test "any member is the first to be offered for their own name, whoever else has
 test "a stranger who searches at a private table is answered as if it weren't there" {
   play(() => {
     (ann, bo) = (joined("ann"), joined("bo"))
-    id = ann.send(Server.hosting.create("Private", small_board))
+    id = ann.send(Server.hosting.create("Private", small_board, :single))
     searching = Server.lobby.find_members(id, each("", "ann", "a".repeat(501)))
     if_there = bo.post_call(searching)
     ann.send(Server.hosting.delete(id))

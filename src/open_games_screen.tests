@@ -17,7 +17,9 @@ const titles = "#open h3"
 // The host has the first seat, and computers have the others that are taken.
 fn table_of(host: TestClient, title: Str, seats_taken: Int, is_open: Bool = true) -> Text {
   wait(1s)
-  id = host.send(Server.hosting.create(Title.of(title) else panic("that's short"), small_board))
+  id = host.send(
+    Server.hosting.create(Title.of(title) else panic("that's short"), small_board, :single)
+  )
   host.send(Server.hosting.set_open(id, is_open))
   for computer in Computer.all[..seats_taken - 1] {
     host.send(Server.hosting.seat(id, :computer(computer)))

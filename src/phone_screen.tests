@@ -24,7 +24,7 @@ fn fits(tab: BrowserTab, width: Int) -> Bool {
 test "a game that's named with 60 Ws fits on the first screen, at its table, and once it starts" {
   play(() => {
     (ann, title) = (joined("ann"), longest_title("W"))
-    id = ann.send(Server.hosting.create(title, small_board))
+    id = ann.send(Server.hosting.create(title, small_board, :single))
     ann.send(Server.hosting.seat(id, :computer(:fermat)))
     tab = ann.open_tab("/")
     tab.resize(390, 800)
@@ -54,7 +54,7 @@ test "the longest names of games and members fit at every stage, for everyone wh
   title = longest_title(each("W", "WWWWW ", "\u{fdfd}"))
   play(() => {
     (host, (guest, guest_id)) = (joined("W".repeat(30)), invited("m".repeat(30)))
-    id = host.send(Server.hosting.create(title, small_board))
+    id = host.send(Server.hosting.create(title, small_board, :single))
     host.send(Server.hosting.set_open(id, true))
     host.send(Server.hosting.seat(id, :member(guest_id)))
     tabs = [host.open_tab("/"), guest.open_tab("/"), joined("cy").open_tab("/")]

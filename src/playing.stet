@@ -7,8 +7,9 @@ import ../share/play { Refusal, patience }
 import ./access
 import ./state { State }
 
-// `seen_claims` is how many claims the player was looking at. So a request that's held up can't be
-// taken for their move in a later round.
+// `seen_claims` is how many claims the player was looking at, and `seen_round` which round, from 0.
+// So a request that's held up can't be taken for a later move. A tab that has been open since
+// before there were series sends no round.
 export mutation make_claim(
   user: User,
   edit db: State,
@@ -16,12 +17,17 @@ export mutation make_claim(
   id: Text,
   point: Gaussian,
   seen_claims: Seen<Int>,
+  seen_round: Seen<Int> = Seen.of(0),
 ) {
   var game = access.game(db, user, id)
   seat = access.own_seat(user, game)
   var current = game.play_in_progress()
   if not game.board.has(point) { fail calls.invalid("That point isn't on the board.") }
 
+  seen_round.check_unchanged(
+    current.round(),
+    "That round is over. If you can't see the new one, reload the page.",
+  )
   claim_count = current.claims.size
   current.make_claim(seat, point) catch refusal { fail explained(refusal, point) }
   seen_claims.check_unchanged(claim_count, "The board has changed. Look at it, and choose again.")

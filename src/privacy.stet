@@ -25,7 +25,7 @@ pub type Request =
   | leave
   | start(Seen<List<Player>>)
   | delete
-  | make_claim(Gaussian, Seen<Int>)
+  | make_claim(Gaussian, Seen<Int>, Seen<Int>)
   | resign
   | drop_idle(Seat)
 
@@ -69,7 +69,8 @@ fn send(user: User, edit db: State, edit tx: Tx, id: Text, request: Request) {
     :leave => hosting.leave(user, edit db, id)
     :start(seen) => hosting.start(user, edit db, edit tx, id, seen)
     :delete => hosting.delete(user, edit db, id)
-    :make_claim(point, seen) => playing.make_claim(user, edit db, edit tx, id, point, seen)
+    :make_claim(point, claims, round) =>
+      playing.make_claim(user, edit db, edit tx, id, point, claims, round)
     :resign => playing.resign(user, edit db, edit tx, id)
     :drop_idle(seat) => playing.drop_idle(user, edit db, edit tx, id, seat)
   }

@@ -72,9 +72,9 @@ pub fn Change.deals_its_boards_primes(self) -> Bool {
   @before?.play is not none or dealt.primes == after.board.primes()
 }
 
-// A change leaves the claims alone, or adds one for the player whose turn it was.
+// A change leaves the round's claims alone, or adds one for the player whose turn it was.
 pub fn Change.claims_in_turn(self) -> Bool {
-  (earlier, claims) = (claims_in(@before), claims_in(@after))
+  (earlier, claims) = @claims_in(round_of(@before))
   if claims == earlier { return true }
   made = claims.last() else return false
   claims[..claims.size - 1] == earlier
@@ -83,7 +83,7 @@ pub fn Change.claims_in_turn(self) -> Bool {
 }
 
 pub fn Change.claims_a_free_prime(self) -> Bool {
-  (earlier, claims) = (claims_in(@before), claims_in(@after))
+  (earlier, claims) = @claims_in(round_of(@before))
   if claims.size <= earlier.size { return true }
   prime = claims[claims.size - 1].prime
   @before?.play is some(was)
@@ -107,8 +107,8 @@ pub fn Change.resigns_fairly(self) -> Bool {
 pub fn Change.times_each_turn(self) -> Bool {
   after = @after else return true
   before = @before else return after.turn_began == @now
-  is_same_turn =
-    after.play?.turn() == before.play?.turn() and claims_in(@after) == claims_in(@before)
+  (earlier, claims) = @claims_in(round_of(@before))
+  is_same_turn = after.play?.turn() == before.play?.turn() and claims == earlier
   after.turn_began == if is_same_turn { before.turn_began } else { @now }
 }
 
@@ -135,6 +135,11 @@ fn Change.is_computers_move(self, seat: Seat) -> Bool {
   @user_id == "" and @before is some(before) and before.players.get(seat) is some(:computer(_))
 }
 
-fn claims_in(game: Game?) -> List<Claim> { game?.play?.claims else [] }
+// A round's claims, before the change and after it.
+fn Change.claims_in(self, round: Int) -> (List<Claim>, List<Claim>) {
+  (@before?.play?.claims_in(round) else [], @after?.play?.claims_in(round) else [])
+}
+
+fn round_of(game: Game?) -> Int { game?.play?.round() else 0 }
 
 fn resigned_in(game: Game?) -> List<Seat> { game?.play?.resigned else [] }

@@ -13,7 +13,7 @@ import ./playing
 with scenarios
 
 fn table_with(host: TestClient, players: [Player]) -> Text {
-  id = host.send(Server.hosting.create("Friday", small_board))
+  id = host.send(Server.hosting.create("Friday", small_board, :single))
   for player in players { host.send(Server.hosting.seat(id, player)) }
   id
 }

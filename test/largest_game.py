@@ -11,7 +11,7 @@ PRIME_COUNT = 27
 
 
 def start_game():
-    game = call("hosting/create", title="Largest", board={"shape": "square", "reach": 9})
+    game = call("hosting/create", title="Largest", board={"shape": "square", "reach": 9}, format="single")
     for computer in ["gauss", "germain", "fermat"]:
         call("hosting/seat", id=game, player={"computer": computer})
     players = [seated["player"] for seated in call("games/one", id=game)["players"]]

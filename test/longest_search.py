@@ -10,7 +10,7 @@ try:
     call("account/sign_in", email=EMAIL, password=PASSWORD)
     for number in range(2000):
         call("people/invite", name=f"Member {number}", email=f"m{number}@example.com", role="member")
-    table = call("hosting/create", title="Crowd", board={"shape": "square", "reach": 4})
+    table = call("hosting/create", title="Crowd", board={"shape": "square", "reach": 4}, format="single")
 
     # U+FDFA is read as 18 characters, so that's the most work among the searches that are run.
     searches = [("Member 1999", ["Member 1999"]), ("\ufdfa" * 166, []), ("é" * 300_000, [])]

@@ -15,7 +15,7 @@ view NewGameScreen() at "/new" in Shell {
   live board = Board { shape: @shape, reach: @reach, has_wild_prime: @has_wild_prime }
 
   fn create(title: Title) {
-    id = await Server.hosting.create(title, @board)
+    id = await Server.hosting.create(title, @board, :single)
     router.push("/games/{id}")
   }
 
