@@ -103,7 +103,7 @@ fn set_up_users(name: Str) -> Customer {
     (invited("clerk-{name}", :staff), invited("left-{name}", :staff))
   id = user.send(Server.hosting.create("{name}'s game", small_board, :single))
   seat_guests(user, id, leaver_id)
-  started = user.send(Server.hosting.create("{name}'s match", small_board, :single))
+  started = user.send(Server.hosting.create("{name}'s match", small_board, :series))
   seat_guests(user, started, leaver_id)
   leaver.send(Server.hosting.accept(started))
   start_game(user, started)

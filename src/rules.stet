@@ -1,9 +1,10 @@
 // How a saved game may change. `State.rules` asks each of these about every change to a game. They
 // don't use the mutations' helpers, so that one slip can't get into both. The exceptions are
-// `Play.turn`, `Play.is_over` and `Board.primes`, whose claims say exactly what they return.
+// `Play.turn`, `Play.is_over` and `Board.primes`, whose claims say exactly what they return, and
+// `Play.round` and `Play.claims_in`, which only read its fields.
 import ../share/gaussian { are_rotations }
 import ../share/ownership { Seat }
-import ../share/play { Claim }
+import ../share/play { Claim, Play }
 import ./game { Game, Player }
 
 // One game before and after a change, and who made that and when. A game is none before it's set
@@ -21,6 +22,12 @@ pub fn Change.keeps_its_title_and_origin(self) -> Bool {
   before = @before else return true
   after = @after else return true
   after.title == before.title and after.rematch_of == before.rematch_of
+}
+
+pub fn Change.keeps_its_format(self) -> Bool {
+  after = @after else return true
+  after.format == (@before?.format else after.format)
+    and (after.play is none or after.play?.format == (@before?.play?.format else after.format))
 }
 
 // Anyone but the host may only take the last seat, or give up their own.
@@ -89,6 +96,58 @@ pub fn Change.claims_a_free_prime(self) -> Bool {
   @before?.play is some(was)
     and was.primes.has(prime)
     and not earlier.any(other => are_rotations(other.prime, prime))
+}
+
+// So a round that has ended never changes, and a new one begins with every prime free.
+pub fn Change.leaves_other_rounds(self) -> Bool {
+  (current, next) = (round_of(@before), round_of(@after))
+  next >= current and List.filled_by(next + 1, round => round).all(round => {
+    (earlier, claims) = @claims_in(round)
+    round == current or claims == earlier
+  })
+}
+
+// A round is left behind only if its primes have run out, or it isn't to be played. And a game
+// that isn't over never waits between rounds.
+pub fn Change.begins_rounds_on_time(self) -> Bool {
+  now = @after?.play else return true
+  if now.round() == round_of(@before) { return now.turn() is not none or now.is_over() }
+  if now.format is :single or now.turn() != now.round() { return false }
+  List.filled_by(now.round(), round => round).all(round => {
+    claims = now.earlier[round]
+    round < round_of(@before)
+      or claims.size >= now.primes.size
+      or (claims.is_empty() and now.resigned.any(seat => seat == round))
+  })
+}
+
+// A proof starts from any saved game at all, so this says that a series starts out fair and stays so.
+pub fn Change.opens_rounds_fairly(self) -> Bool {
+  now = @after?.play else return true
+  has_fair_openings(now) or (@before?.play is some(was) and not has_fair_openings(was))
+}
+
+// Each round of a series is opened by its own seat, and only passed over if that player resigned.
+fn has_fair_openings(play: Play) -> Bool {
+  if play.format is :single { return true }
+  not play.primes.is_empty() and List.filled_by(play.round() + 1, round => round).all(round => {
+    if play.claims_in(round).first() is some(made) { return made.seat == round }
+    round == play.round() or play.resigned.any(seat => seat == round)
+  })
+}
+
+// Nobody opens two rounds, and if a series ends with two or more still in, each has opened one.
+pub proof fn everyone_opens_once(play: Play, seat: Seat) {
+  require play.format is :series, has_fair_openings(play)
+  claim every first: Int {
+    every second: Int { if opens(play, seat, first) and opens(play, seat, second) { first == second } }
+  }
+
+  claim if play.has_ended() and play.has_rivals() and play.is_in(seat) { opens(play, seat, seat) }
+}
+
+spec fn opens(play: Play, seat: Seat, round: Int) -> Bool {
+  play.claims_in(round).first()?.seat == seat
 }
 
 pub fn Change.resigns_fairly(self) -> Bool {

@@ -122,6 +122,10 @@ pub State is saved_state.Stored {
     kept_origin = tx.keeps_rule("a game keeps its title, and what it's a rematch of", same_origin)
     proved require kept_origin
 
+    same_format = all_games(before.games, games, tx, change => change.keeps_its_format())
+    kept_format = tx.keeps_rule("a series stays a series, and a single game single", same_format)
+    proved require kept_format
+
     // This only looks at new games, so it can't stop one that's already set up.
     is_paced = games.all_changes(before.games, (_, old_row, _) => {
       old_row is not none or before.ended_in_last_day(tx.user_id, tx.now) < 100
@@ -157,6 +161,18 @@ pub State is saved_state.Stored {
     once = all_games(before.games, games, tx, change => change.claims_a_free_prime())
     kept_once = tx.keeps_rule("a prime and its rotations are claimed once", once)
     proved require kept_once
+
+    same_rounds = all_games(before.games, games, tx, change => change.leaves_other_rounds())
+    kept_rounds = tx.keeps_rule("only the round that's being played changes", same_rounds)
+    proved require kept_rounds
+
+    on_time = all_games(before.games, games, tx, change => change.begins_rounds_on_time())
+    kept_going = tx.keeps_rule("a round begins just when the one before it ends", on_time)
+    proved require kept_going
+
+    by_seat = all_games(before.games, games, tx, change => change.opens_rounds_fairly())
+    kept_openers = tx.keeps_rule("each seat opens its own round of a series", by_seat)
+    proved require kept_openers
 
     willing = all_games(before.games, games, tx, change => change.resigns_fairly())
     kept_willing = tx.keeps_rule("only someone who is idle is made to resign", willing)

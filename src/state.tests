@@ -3,7 +3,7 @@
 import ../share/board { Board }
 import ../share/gaussian { Gaussian }
 import ../share/ownership { Seat }
-import ../share/play { Claim, Play }
+import ../share/play { Claim, Format, Play }
 import ./game { Player }
 import ./helpers { small_board }
 
@@ -271,4 +271,64 @@ test "a finished game never changes" {
   expect not is_allowed("bo", finished, with_claims([], resigned: [0, 1]))
   expect not is_allowed("ann", finished, Game { ..finished, title: "Never happened" })
   expect not is_allowed("ann", finished, Game { ..finished, accepted: ["bo", "ann"] })
+}
+
+test "a series stays a series, and a single game single" {
+  (format, other) = each((Format.series, Format.single), (Format.single, Format.series))
+  (seated, going) =
+    (Game { ..table(), format }, Game { ..table(), format, play: Play(small_board, 2, format) })
+  expect is_allowed("ann", seated, going)
+  for before in [copy seated, copy going] {
+    expect not is_allowed("ann", before, Game { ..before, format: other })
+    expect not is_allowed("ann", before, Game { ..before, play: Play(small_board, 2, other) })
+  }
+}
+
+// A series between Ann, Bo and Cy. `counts` says how many claims each round has had so far, which
+// go round from its own seat, and from the smallest prime.
+fn series(counts: [Int], resigned: List<Seat> = []) -> Game {
+  dealt = Play(small_board, 3, :series)
+  var earlier = List.filled_by(counts.size, round => {
+    List.filled_by(counts[round], at => Claim { seat: (round + at) % 3, prime: dealt.primes[at] })
+  })
+
+  claims = earlier.pop() else panic("there's a round")
+  Game {
+    ..table(),
+    format: :series,
+    players: ["ann", "bo", "cy"].map(id => Player.member(id)),
+    play: Play { ..dealt, claims, earlier, resigned },
+  }
+}
+
+test "only the round that's being played changes" {
+  expect is_allowed("bo", series([7]), series([8, 0]))
+  expect is_allowed("bo", series([8, 0]), series([8, 1]))
+  expect not is_allowed("bo", series([7]), series([8, 1]))
+  expect not is_allowed("bo", series([8, 0]), series([7]))
+  expect not is_allowed("bo", series([8, 0]), series([7, 1]))
+
+  var rewritten = series([8, 1])
+  if edit rewritten.play is some(play) { play.earlier[0][7].seat = 0 }
+  expect not is_allowed("bo", series([8, 0]), rewritten)
+}
+
+test "a round begins just when the one before it ends" {
+  expect not is_allowed("ann", series([6]), series([7, 0]))
+  expect not is_allowed("bo", series([7]), series([8]))
+  expect is_allowed("bo", series([8, 0]), series([8, 0, 0], resigned: [1]))
+  expect not is_allowed("bo", series([8, 0]), series([8, 0], resigned: [1]))
+  expect not is_allowed("bo", series([8, 1]), series([8, 1, 0], resigned: [1]))
+  expect not is_allowed("bo", series([7]), series([8, 0, 0]))
+}
+
+test "each seat opens its own round of a series, and there's none after the last seat's" {
+  expect is_allowed("ann", series([8, 8, 7]), series([8, 8, 8]))
+  expect not is_allowed("ann", series([8, 8, 7]), series([8, 8, 8, 0]))
+  expect not is_allowed("ann", series([8, 8, 8, 0]), series([8, 8, 8, 1]))
+}
+
+test "a new round's first turn is timed afresh, even for the player who ended the last" {
+  expect is_allowed("bo", series([7]), timed_from(series([8, 0]), 5h), at: 5h)
+  expect not is_allowed("bo", series([7]), series([8, 0]), at: 5h)
 }
