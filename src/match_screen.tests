@@ -22,7 +22,7 @@ pub fn comes_to_say(tab: BrowserTab, headline: Str) -> Bool {
   becomes_true(5s, () => tab.texts(css(".headline")) == [headline])
 }
 
-fn claim_by_page(tab: BrowserTab, prime: Str) {
+pub fn claim_by_page(tab: BrowserTab, prime: Str) {
   expect comes_to_say(tab, "Your turn")
   wait(1s)
   tab.click("Choose {prime}")
@@ -185,7 +185,7 @@ test "a player looks back at an earlier board, and can't claim from there" {
   })
 }
 
-fn marked_to_move(tab: BrowserTab) -> List<Text> {
+pub fn marked_to_move(tab: BrowserTab) -> List<Text> {
   tab.texts(css(".scores [aria-current=true] strong"))
 }
 

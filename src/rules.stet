@@ -121,7 +121,8 @@ pub fn Change.begins_rounds_on_time(self) -> Bool {
   })
 }
 
-// A proof starts from any saved game at all, so this says that a series starts out fair and stays so.
+// A proof starts from any saved game at all, so this says that a series starts out fair and stays
+// so.
 pub fn Change.opens_rounds_fairly(self) -> Bool {
   now = @after?.play else return true
   has_fair_openings(now) or (@before?.play is some(was) and not has_fair_openings(was))
@@ -140,7 +141,9 @@ fn has_fair_openings(play: Play) -> Bool {
 pub proof fn everyone_opens_once(play: Play, seat: Seat) {
   require play.format is :series, has_fair_openings(play)
   claim every first: Int {
-    every second: Int { if opens(play, seat, first) and opens(play, seat, second) { first == second } }
+    every second: Int {
+      if opens(play, seat, first) and opens(play, seat, second) { first == second }
+    }
   }
 
   claim if play.has_ended() and play.has_rivals() and play.is_in(seat) { opens(play, seat, seat) }

@@ -9,18 +9,36 @@ import ./explanation { Explanation }
 import ./legend { Legend }
 import ./match_actions { MatchActions, Rematch }
 import ./position { Position }
-import ./primes_lists { FreePrimes, History }
+import ./primes_lists { FreePrimes, History, Replay }
+import ./rounds
 import ./scoreboard { Scoreboard }
+import ./standings_table { StandingsTable }
 import ./status
 
 pub view MatchView(game: GameView, play: Play) {
   var chosen: Gaussian? = none
-  var replayed: Int? = none
-  live shown = if @replayed is some(count) { rewound(play, count) } else { play }
-  live turn = if @replayed is some(count) { some(play.claims[count].seat) } else { play.turn() }
+  var replayed: Replay? = none
+  live round = @replayed?.round else rounds.latest(play)
+  live whole_round = play.round_alone(@round)
+  live shown = if @replayed?.count is some(count) {
+    rewound(@whole_round, count)
+  } else {
+    @whole_round
+  }
+
+  live turn = if @replayed?.count is some(count) {
+    @whole_round.claims.get(count)?.seat
+  } else {
+    play.turn()
+  }
+
   live position = status.position_in(game, @shown)
   live preview = if @replayed is none { preview_of(game, play, @position, @chosen) } else { none }
-  live headline = status.headline(game, status.position_in(game, play))
+  live latest = status.position_in(game, play)
+  live headline = status.headline(game, @latest)
+
+  // The winners of a series are crowned in its standings, since they may have lost its last round.
+  live has_crowns = play.format is :single and play.is_over() and @replayed is none
 
   <title>"{@headline} · {game.title}"</title>
   <main class="match" on.keydown.escape={(@chosen, @replayed) = (none, none)}>
@@ -29,12 +47,14 @@ pub view MatchView(game: GameView, play: Play) {
         <h1>{game.title}</h1>
         <p role="status" class="headline" class.mine={status.is_my_turn(game)}>{@headline}</p>
       </hgroup>
+      if play.format is :series { <h2 class="round">{rounds.title(play, @round)}</h2> }
       <Scoreboard
         play={@shown}
         position={@position}
         preview={@preview}
         turn={@turn}
         my_seat={game.my_seat}
+        winners={if @has_crowns { play.leaders(@latest.territory) } else { [] }}
       />
     </div>
     <div class="map">
@@ -54,16 +74,18 @@ pub view MatchView(game: GameView, play: Play) {
       }
       <Inspector
         game={game}
+        round={@round}
         position={@position}
         chosen={edit @chosen}
         may_claim={@preview is not none and status.is_my_turn(game)}
       />
-      if not play.claims.is_empty() {
-        <History play={play} names={@position.names} replayed={edit @replayed}/>
+      if play.format is :series { <StandingsTable play={play} position={@latest}/> }
+      if not @whole_round.claims.is_empty() {
+        <History play={play} round={@round} names={@position.names} replayed={edit @replayed}/>
       }
-      if @replayed is some(count) {
+      if @replayed?.count is some(count) {
         <div class="alert row">
-          <span>"This is the board after claim {count} of {play.claims.size}."</span>
+          <span>"This is the board after claim {count} of {@whole_round.claims.size}."</span>
           <button class="small end" on.click={@replayed = none}>"Back to now"</button>
         </div>
       }
@@ -84,10 +106,16 @@ fn preview_of(game: GameView, play: Play, position: Position, chosen: Gaussian?)
   position.after_claim(seat, point)
 }
 
-view Inspector(game: GameView, position: Position, edit chosen: Gaussian?, may_claim: Bool) {
+view Inspector(
+  game: GameView,
+  round: Int,
+  position: Position,
+  edit chosen: Gaussian?,
+  may_claim: Bool,
+) {
   fn make_claim(point: Gaussian) {
     // allow(unchecked-edit): a player watches the claims come in, and can't press until the last.
-    await Server.playing.make_claim(game.id, point, Seen.of(position.holders.size))
+    await Server.playing.make_claim(game.id, point, Seen.of(position.holders.size), Seen.of(round))
     if @chosen == point { @chosen = none }
   }
 

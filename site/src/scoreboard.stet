@@ -10,9 +10,8 @@ pub view Scoreboard(
   preview: Position?,
   turn: Seat?,
   my_seat: Seat?,
+  winners: [Seat],
 ) {
-  live winners = if play.is_over() { play.leaders(position.territory) } else { [] }
-
   <ul class="scores" aria-label="Scores">
     for seat in position.seats() {
       score = position.territory.score(seat)
@@ -24,9 +23,7 @@ pub view Scoreboard(
           </strong>
           <small>{holdings(play, position, seat)}</small>
         </div>
-        if @winners.has(seat) {
-          <span class="crown" role="img" aria-label="Winner"><Icon name={icons.crown}/></span>
-        }
+        if winners.has(seat) { <Crown/> }
         <span class="score number" title="The size of their largest region">
           "{score}"
           if preview?.territory.score(seat) is some(later) and later != score {
@@ -36,6 +33,10 @@ pub view Scoreboard(
       </li>
     }
   </ul>
+}
+
+pub view Crown() {
+  <span class="crown" role="img" aria-label="Winner"><Icon name={icons.crown}/></span>
 }
 
 fn holdings(play: Play, position: Position, seat: Seat) -> Text {

@@ -1,6 +1,8 @@
 // How a game stands, in words.
-import ../../share/ownership { max_players }
+import ../../share/ownership { Seat, max_players }
 import ../../share/play { Play }
+import ../../share/standings { Standings }
+import ../../share/wording
 import ../../src/games { GameView }
 import ./position { Position }
 
@@ -32,10 +34,34 @@ pub fn headline(game: GameView, position: Position) -> Text {
   play = game.play else return "Seating players: {game.players.size} of {max_players}"
   if is_my_turn(game) { return "Your turn" }
   if play.turn() is some(seat) { return "{position.names[seat]}'s turn" }
+  if play.format is :series { return series_result(game, play, position) }
 
   winners = play.leaders(position.territory)
   [winner] = winners else return "{position.list_names(winners)} share the win"
-  name = if winner == game.my_seat { "You" } else { copy position.names[winner] }
+  name = name_or_you(game, winner)
   if play.contenders().size == 1 { return "{name} won by resignation" }
   "{name} won with a region of {position.territory.score(winner)}"
+}
+
+fn series_result(game: GameView, play: Play, position: Position) -> Text {
+  standings = Standings(position.survey, play)
+  winners = standings.leaders(play)
+  (first, is_shared) = (winners[0], winners.size > 1)
+  who = if is_shared {
+    "{position.list_names(winners)} share the win"
+  } else {
+    "{name_or_you(game, first)} won the series"
+  }
+
+  if play.contenders().size == 1 { return "{who} by resignation" }
+  by_total = "{who} with {if is_shared { "totals" } else { "a total" }} of {standings.total(first)}"
+  outdone = standings.front_runners(play).filter(seat => not winners.has(seat))
+  if outdone.is_empty() { return by_total }
+
+  theirs = outdone.map(seat => "{position.names[seat]}'s {standings.points_owned(seat)}")
+  "{by_total}, and {standings.points_owned(first)} points owned to {wording.list_names(theirs)}"
+}
+
+fn name_or_you(game: GameView, seat: Seat) -> Text {
+  if seat == game.my_seat { "You" } else { game.players[seat].name }
 }

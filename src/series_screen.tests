@@ -1,0 +1,152 @@
+// A series, through the page. The scores are those that the owner gave.
+import test_tabs { BrowserTab, css }
+import server/scenarios { wait }
+import ./account { joined }
+import ./helpers { in_order, last_two_swapped, play_at, started_series, take_turns, three_late }
+import ./main { play }
+import ./match_screen { claim_by_page, comes_to_say, scores }
+import ./playing
+
+with scenarios, test_tabs
+
+// Each row has a player, their score in each round, and their total.
+pub fn standings(tab: BrowserTab) -> List<Text> {
+  cells = tab.texts(css(".standings td"))
+  cells.chunks(tab.count(css(".standings th"))).map(row => row.join("|"))
+}
+
+fn crowned(tab: BrowserTab) -> List<Text> {
+  expect tab.count(css(".scores .crown")) == 0
+  tab.texts(css(".entrant:has(.crown) .name"))
+}
+
+test "two people play both rounds, and the higher total wins" {
+  play(() => {
+    players = [joined("ann"), joined("bo")]
+    id = started_series(players)
+    tabs = players.map(player => player.open_tab("/games/{id}"))
+    expect tabs[0].is_visible("Round 1 of 2") and standings(tabs[0]) == ["ann|0||0", "bo|0||0"]
+    take_turns(players, id, in_order[..7])
+    claim_by_page(tabs[1], "1 + 4i")
+    wait(2s)
+    expect comes_to_say(tabs[0], "bo's turn") and comes_to_say(tabs[1], "Your turn")
+    for tab in tabs {
+      expect tab.is_visible("Round 2 of 2") and tab.is_visible("8 primes left")
+      expect standings(tab) == ["ann|11|0|11", "bo|1|0|1"] and scores(tab) == ["0", "0"]
+      expect crowned(tab).is_empty() and not tab.is_visible("Play again")
+    }
+
+    claim_by_page(tabs[1], "1 + i")
+    take_turns(players, id, three_late[1..])
+    expect comes_to_say(tabs[0], "You won the series with a total of 12")
+    expect comes_to_say(tabs[1], "ann won the series with a total of 12")
+    expect standings(tabs[1]) == ["ann|11|1|12", "bo|1|9|10"] and crowned(tabs[1]) == ["ann"]
+  })
+}
+
+test "level totals go to whoever owned more points, as the result says, or else are shared" {
+  play(() => {
+    players = [joined("ann"), joined("bo")]
+    (settled, shared) = (started_series(players), started_series(players))
+    take_turns(players, settled, last_two_swapped + three_late)
+    tab = players[0].open_tab("/games/{settled}")
+    expect comes_to_say(
+      tab,
+      "bo won the series with a total of 10, and 22 points owned to ann's 19",
+    )
+    expect standings(tab) == ["ann|9|1|10", "bo|1|9|10"] and crowned(tab) == ["bo"]
+
+    take_turns(players, shared, in_order + in_order)
+    tab.visit("/games/{shared}")
+    expect comes_to_say(tab, "ann and bo share the win with totals of 12")
+    expect crowned(tab) == ["ann", "bo"]
+  })
+}
+
+test "the round of a player who has resigned is shown as not played" {
+  play(() => {
+    players = [joined("ann"), joined("bo"), joined("cy")]
+    id = started_series(players)
+    take_turns(players, id, in_order[..3])
+    players[1].send(Server.playing.resign(id))
+    take_turns(players, id, in_order[3..])
+    tab = players[0].open_tab("/games/{id}")
+    expect comes_to_say(tab, "cy's turn") and tab.is_visible("Round 3 of 3")
+    expect tab.texts(css(".standings > small")) == ["Round 2: not played."]
+
+    take_turns(players, id, in_order)
+    expect comes_to_say(tab, "cy won the series with a total of 12")
+    expect standings(tab) == ["ann|8|–|1|9", "bo (resigned)|1|–|0|1", "cy|1|–|11|12"]
+  })
+}
+
+test "dropping the last opener ends the series, on the board of the round before" {
+  play(() => {
+    players = [joined("ann"), joined("bo"), joined("cy")]
+    id = started_series(players)
+    take_turns(players, id, in_order + in_order)
+    wait(71h + 59m)
+    expect players[0].send(Server.playing.drop_idle(id, 2)) fails e and e.kind is :invalid
+    wait(1m)
+    tab = players[0].open_tab("/games/{id}")
+    tab.click("Go on without cy")
+    expect comes_to_say(tab, "bo won the series with a total of 6, and 17 points owned to ann's 16")
+    expect standings(tab) == ["ann|5|1|–|6", "bo|1|5|–|6", "cy (resigned)|1|1|–|2"]
+    expect tab.is_visible("Round 3: not played.")
+    expect tab.is_visible("Round 2 of 3") and scores(tab) == ["1", "5", "1"]
+  })
+}
+
+test "a player who is ahead resigns, and loses the series" {
+  play(() => {
+    players = [joined("ann"), joined("bo")]
+    id = started_series(players)
+    take_turns(players, id, in_order + [0, 1])
+    tab = players[0].open_tab("/games/{id}")
+    tab.click("Resign")
+    tab.click("Give up")
+    expect comes_to_say(tab, "bo won the series by resignation")
+    expect standings(tab) == ["ann (resigned)|11|1|12", "bo|1|1|2"] and crowned(tab) == ["bo"]
+  })
+}
+
+test "a series can end before its first claim" {
+  play(() => {
+    players = [joined("ann"), joined("bo")]
+    id = started_series(players)
+    players[0].send(Server.playing.resign(id))
+    tab = players[1].open_tab("/games/{id}")
+    expect comes_to_say(tab, "You won the series by resignation")
+    expect standings(tab) == ["ann (resigned)|–|–|0", "bo|–|–|0"]
+  })
+}
+
+test "a round's last claim isn't also the next one's first, whatever the network does" {
+  play(() => {
+    players = [joined("ann"), joined("bo")]
+    id = started_series(players)
+    take_turns(players, id, in_order[..7])
+    tab = players[1].open_tab("/games/{id}")
+    tab.click("Choose 1 + 4i")
+    tab.set_network(each(:ok, :lost_request(1), :lost_reply(1), :repeat(5s)))
+    tab.double_click("Claim 1 + 4i")
+    wait(45s)
+    expect play_at(players[1], id).round() == 1 and tab.is_visible("8 primes left")
+    expect not tab.is_visible("Claim 1 + 4i")
+  })
+}
+
+test "a series' card has its round and the totals so far, and then its result" {
+  play(() => {
+    players = [joined("ann"), joined("bo")]
+    id = started_series(players)
+    take_turns(players, id, in_order + [0, 1])
+    tab = players[0].open_tab("/")
+    expect tab.texts(css(".series, .players .number"))
+      == ["Series · Round 2 of 2 · Totals:", "12", "2"]
+    take_turns(players, id, three_late[2..])
+    wait(2s)
+    expect tab.texts(css("#finished .standing, .players .number"))
+      == ["You won the series with a total of 12", "12", "10"]
+  })
+}
