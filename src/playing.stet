@@ -17,6 +17,7 @@ export mutation make_claim(
   id: Text,
   point: Gaussian,
   seen_claims: Seen<Int>,
+  // allow(unchecked-edit): this is only the default, for a tab that knows of no other round.
   seen_round: Seen<Int> = Seen.of(0),
 ) {
   var game = access.game(db, user, id)

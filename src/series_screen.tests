@@ -2,9 +2,10 @@
 import test_tabs { BrowserTab, css }
 import server/scenarios { wait }
 import ./account { joined }
+import ./board_screen { cell, explanation }
 import ./helpers { in_order, last_two_swapped, play_at, started_series, take_turns, three_late }
 import ./main { play }
-import ./match_screen { claim_by_page, comes_to_say, scores }
+import ./match_screen { claim_by_page, comes_to_say, marked_to_move, scores }
 import ./playing
 
 with scenarios, test_tabs
@@ -148,5 +149,86 @@ test "a series' card has its round and the totals so far, and then its result" {
     wait(2s)
     expect tab.texts(css("#finished .standing, .players .number"))
       == ["You won the series with a total of 12", "12", "10"]
+  })
+}
+
+test "everyone sees how a round ended, until all have claimed in the next" {
+  play(() => {
+    players = [joined("ann"), joined("bo")]
+    id = started_series(players)
+    tabs = (players.list() + [joined("cy")]).map(member => member.open_tab("/games/{id}"))
+    expect tabs[0].count(css(".recap")) == 0
+    for positions in [in_order, [0]] {
+      take_turns(players, id, positions)
+      wait(2s)
+      for tab in tabs {
+        expect tab.texts(css(".recap h2, .recap p"))
+          == ["How round 1 ended", "bo took 1 + 4i. It scored ann 11 and bo 1."]
+        expect tab.attribute(css(".recap .seat-0 .largest"), "d")?.bytes.count(c => c == 'M') == 11
+      }
+    }
+
+    take_turns(players, id, [1])
+    wait(2s)
+    for tab in tabs { expect tab.count(css(".recap")) == 0 }
+  })
+}
+
+test "that's the last round that was played, and it doesn't wait for someone who has resigned" {
+  play(() => {
+    players = [joined("ann"), joined("bo"), joined("cy")]
+    id = started_series(players)
+    players[1].send(Server.playing.resign(id))
+    take_turns(players, id, in_order + [0])
+    tab = players[0].open_tab("/games/{id}")
+    expect tab.is_visible("How round 1 ended")
+    expect tab.texts(css("[role=tab]")) == ["Round 1", "Round 3"]
+    take_turns(players, id, [1])
+    expect comes_to_say(tab, "cy's turn") and tab.count(css(".recap")) == 0
+  })
+}
+
+test "a player looks back at an earlier round, and can't claim from there" {
+  play(() => {
+    players = [joined("ann"), joined("bo")]
+    id = started_series(players)
+    take_turns(players, id, in_order[..7])
+    tab = players[1].open_tab("/games/{id}")
+    tab.click("Claim 2: bo took 2 + i")
+    take_turns(players, id, in_order[7..])
+    wait(2s)
+    tab.click(cell(3, 0))
+    expect tab.is_visible("This is the board after claim 2 of 8, in round 1.")
+    expect not tab.is_visible("Claim 3") and marked_to_move(tab) == ["ann"]
+
+    tab.click("Look at its last board")
+    expect scores(tab) == ["11", "1"] and marked_to_move(tab).is_empty() and crowned(tab).is_empty()
+    tab.click("Round 2")
+    expect tab.is_visible("Claim 3") and not tab.is_visible("Back to now")
+  })
+}
+
+test "a watcher has a point explained as it stood at any turn of any round" {
+  play(() => {
+    players = [joined("ann"), joined("bo")]
+    id = started_series(players)
+    take_turns(players, id, in_order + three_late)
+    tab = joined("cy").open_tab("/games/{id}")
+    tab.click(cell(2, 0))
+    for (round, opener, other) in [(1, "ann", "bo"), (2, "bo", "ann")] {
+      tab.click("Round {round}")
+      expect explanation(tab)[1] == "It belongs to {opener}, who holds all of its factors."
+      for count in 1..8 {
+        tab.click(css(".history button:nth-child({count})"))
+        expect tab.is_visible("This is the board after claim {count} of 8, in round {round}.")
+        expect marked_to_move(tab) == [if count % 2 == 0 { opener } else { other }]
+        expect standings(tab) == ["ann|11|1|12", "bo|1|9|10"]
+      }
+    }
+
+    tab.click(cell(1, 3))
+    expect explanation(tab)[1].starts_with("ann and bo hold 1 each.")
+    tab.click("Claim 1: bo took 1 + i")
+    expect explanation(tab)[1].starts_with("It belongs to bo, who holds 1 of its 2 factors.")
   })
 }

@@ -3,6 +3,7 @@
 h1 { font-size: 1.4rem }
 .headline { color: var(--foreground); font-size: 1.05rem }
 .headline.mine { color: var(--primary-text); font-weight: 700 }
+.round { margin-block: -0.4rem }
 .summary hgroup { display: flex; flex-wrap: wrap; align-items: baseline; justify-content: space-between; gap: 0 1rem }
 .details > :global(*) { min-width: 0 }
 .inspector { position: relative; padding: 1rem }

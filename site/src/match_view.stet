@@ -10,6 +10,7 @@ import ./legend { Legend }
 import ./match_actions { MatchActions, Rematch }
 import ./position { Position }
 import ./primes_lists { FreePrimes, History, Replay }
+import ./recap { Recap }
 import ./rounds
 import ./scoreboard { Scoreboard }
 import ./standings_table { StandingsTable }
@@ -56,6 +57,7 @@ pub view MatchView(game: GameView, play: Play) {
         my_seat={game.my_seat}
         winners={if @has_crowns { play.leaders(@latest.territory) } else { [] }}
       />
+      <Recap game={game} play={play} on.replay={@replayed = value}/>
     </div>
     <div class="map">
       <BoardView
@@ -80,12 +82,13 @@ pub view MatchView(game: GameView, play: Play) {
         may_claim={@preview is not none and status.is_my_turn(game)}
       />
       if play.format is :series { <StandingsTable play={play} position={@latest}/> }
-      if not @whole_round.claims.is_empty() {
-        <History play={play} round={@round} names={@position.names} replayed={edit @replayed}/>
-      }
+      <History play={play} round={@round} names={@position.names} replayed={edit @replayed}/>
       if @replayed?.count is some(count) {
         <div class="alert row">
-          <span>"This is the board after claim {count} of {@whole_round.claims.size}."</span>
+          <span>
+            "This is the board after claim {count} of {@whole_round.claims.size}"
+            if play.format is :series { ", in round {@round + 1}." } else { "." }
+          </span>
           <button class="small end" on.click={@replayed = none}>"Back to now"</button>
         </div>
       }

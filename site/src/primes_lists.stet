@@ -1,6 +1,7 @@
 // The primes that are left, and those that have been claimed.
+import widgets/tabs
 import ../../share/gaussian { Gaussian }
-import ../../share/play { Play }
+import ../../share/play { Claim, Play }
 import ./rounds
 
 pub view FreePrimes(play: Play, chosen: Gaussian?, on.choose: Gaussian) {
@@ -26,29 +27,67 @@ pub view FreePrimes(play: Play, chosen: Gaussian?, on.choose: Gaussian) {
 // The board after the first `count` claims of a round.
 pub data Replay { round: Int, count: Int }
 
-// The claims of a round. `replayed` is none while the board shows all that there are by now.
+// `replayed` is none while the board shows all the claims that there are by now.
 pub view History(play: Play, round: Int, names: [Text], edit replayed: Replay?) {
-  fn show(replay: Replay) {
-    is_now =
-      replay.round == rounds.latest(play) and replay.count == play.claims_in(replay.round).size
-    @replayed = if is_now { none } else { replay }
+  live played = rounds.all(play)
+    .filter(other => other == rounds.latest(play) or not play.claims_in(other).is_empty())
+  live claims = play.claims_in(round)
+
+  fn show(chosen_round: Int, count: Int) {
+    is_now = chosen_round == rounds.latest(play) and count == play.claims_in(chosen_round).size
+    @replayed = if is_now { none } else { Replay { round: chosen_round, count } }
   }
+
+  if @played.size == 1 and @claims.is_empty() { return }
 
   <section>
     <h2>"Claims " <small class="muted">"Choose one to look back."</small></h2>
-    <div class="chips history">
-      for i, made in play.claims_in(round) key i {
-        number = i + 1
-        <button
-          class="plain chip math claimed seat-{made.seat}"
-          class.unplayed={@replayed?.count is some(count) and number > count}
-          aria-label="Claim {number}: {names[made.seat]} took {made.prime.text()}"
-          aria-pressed={@replayed?.count == number}
-          on.click={show(Replay { round, count: number })}
-        >
-          {made.prime.text()}
-        </button>
-      }
-    </div>
+    if @played.size > 1 {
+      <tabs.Tabs
+        id="rounds"
+        aria-label="Rounds"
+        items={@played}
+        selected={round}
+        on.select={show(value, play.claims_in(value).size)}
+      >
+        view label(other) { "Round {other + 1}" }
+      </tabs.Tabs>
+      <tabs.Panel id="rounds">
+        <Claims
+          claims={@claims}
+          names={names}
+          replayed={@replayed?.count}
+          on.choose={show(round, value)}
+        />
+      </tabs.Panel>
+    } else {
+      <Claims
+        claims={@claims}
+        names={names}
+        replayed={@replayed?.count}
+        on.choose={show(round, value)}
+      />
+    }
   </section>
+}
+
+// `replayed` and `on.choose` go by a claim's number, from 1.
+view Claims(claims: [Claim], names: [Text], replayed: Int?, on.choose: Int) {
+  <div class="chips history">
+    if claims.is_empty() {
+      <small class="muted">"There are none yet in this round."</small>
+    }
+    for i, made in claims key i {
+      number = i + 1
+      <button
+        class="plain chip math claimed seat-{made.seat}"
+        class.unplayed={replayed is some(count) and number > count}
+        aria-label="Claim {number}: {names[made.seat]} took {made.prime.text()}"
+        aria-pressed={replayed == number}
+        on.click={on.choose(number)}
+      >
+        {made.prime.text()}
+      </button>
+    }
+  </div>
 }
