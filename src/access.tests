@@ -103,7 +103,7 @@ fn set_up_users(name: Str) -> Customer {
     (invited("clerk-{name}", :staff), invited("left-{name}", :staff))
   id = user.send(Server.hosting.create("{name}'s game", small_board, :single))
   seat_guests(user, id, leaver_id)
-  started = user.send(Server.hosting.create("{name}'s match", small_board, :series))
+  started = user.send(Server.hosting.create("{name}'s match", small_board, :single))
   seat_guests(user, started, leaver_id)
   leaver.send(Server.hosting.accept(started))
   start_game(user, started)
@@ -137,7 +137,7 @@ fn set_up_search(name: Str) -> Customer {
   guest.send(Server.hosting.leave(id))
 
   // The search can't replay a leaver's acceptance, so it needs a start that waits for this guest.
-  accepted = host.send(Server.hosting.create("{name}'s invitation", small_board, :single))
+  accepted = host.send(Server.hosting.create("{name}'s invitation", small_board, :series))
   host.send(Server.hosting.seat(accepted, :member(guest_id)))
   guest.send(Server.hosting.accept(accepted))
   start_game(host, accepted)

@@ -1,13 +1,17 @@
 // The longest names have to fit on a phone.
 import test_tabs { BrowserTab, css }
 import server/scenarios { becomes_true, wait }
+import ../share/board { Board }
 import ./account { joined }
 import ./game { Title }
-import ./helpers { claim_point, small_board, start_game }
+import ./helpers {
+  claim_point, in_order, open_table, small_board, start_game, started_series, take_turns,
+}
 import ./hosting
 import ./main { play }
 import ./people { invited }
 import ./playing
+import ./series_screen { standings }
 
 with scenarios, test_tabs
 
@@ -50,11 +54,14 @@ fn expect_all_to_fit(tabs: [BrowserTab], id: Str) {
 }
 
 test "the longest names of games and members fit at every stage, for everyone who sees them" {
-  set_time_limit(2m)
-  title = longest_title(each("W", "WWWWW ", "\u{fdfd}"))
+  set_time_limit(5m)
+  (piece, is_series) = each(("W", false), ("WWWWW ", false), ("\u{fdfd}", false), ("W", true))
+  title = longest_title(piece)
   play(() => {
     (host, (guest, guest_id)) = (joined("W".repeat(30)), invited("m".repeat(30)))
-    id = host.send(Server.hosting.create(title, small_board, :single))
+    id = host.send(
+      Server.hosting.create(title, small_board, if is_series { :series } else { :single })
+    )
     host.send(Server.hosting.set_open(id, true))
     host.send(Server.hosting.seat(id, :member(guest_id)))
     tabs = [host.open_tab("/"), guest.open_tab("/"), joined("cy").open_tab("/")]
@@ -73,4 +80,49 @@ test "the longest names of games and members fit at every stage, for everyone wh
     guest.send(Server.playing.resign(id))
     expect_all_to_fit(later, id)
   })
+}
+
+test "the standings of four players with the longest names fit, with every number in view" {
+  set_time_limit(2m)
+  play(() => {
+    names = ["W", "M", "G", "Q"].map(letter => letter.repeat(30))
+    players = names.map(name => joined(name))
+    id = started_series(players)
+    tab = players[0].open_tab("/")
+    take_turns(players, id, in_order + in_order + in_order)
+    expect_all_to_fit([copy tab], id)
+    take_turns(players, id, in_order)
+    expect_all_to_fit([copy tab], id)
+
+    expect tab.texts(css(".headline"))
+      == ["{names[0]}, {names[1]}, {names[2]} and {names[3]} share the win with totals of 6"]
+    expect standings(tab) == [
+      "{names[0]}|3|1|1|1|6",
+      "{names[1]}|1|3|1|1|6",
+      "{names[2]}|1|1|3|1|6",
+      "{names[3]}|1|1|1|3|6",
+    ]
+    expect_standings_in_view(tab)
+  })
+}
+
+test "so do the standings of a whole series on the largest board" {
+  set_time_limit(2m)
+  play(() => {
+    players = ["W", "M", "G", "Q"].map(letter => joined(letter.repeat(30)))
+    id = open_table(players[0], players[1..], Board { shape: :square, reach: 9 }, :series)
+    start_game(players[0], id)
+    take_turns(players, id, List.filled_by(4 * 27, turn => turn % 27))
+    tab = players[0].open_tab("/games/{id}")
+    expect_standings_in_view(tab)
+  })
+}
+
+fn expect_standings_in_view(tab: BrowserTab) {
+  for width in [900, 390, 320] {
+    tab.resize(width, 800)
+    expect not tab.overflows_horizontally(css(".standings div, .standings th, .standings td"))
+    boxes = tab.bounding_boxes(css(".standings td"))
+    expect boxes.size == 24 and boxes.all(box => 0.0 <= box.x and box.x + box.width <= F64(width))
+  }
 }

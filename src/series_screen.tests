@@ -74,6 +74,7 @@ test "the round of a player who has resigned is shown as not played" {
     tab = players[0].open_tab("/games/{id}")
     expect comes_to_say(tab, "cy's turn") and tab.is_visible("Round 3 of 3")
     expect tab.texts(css(".standings > small")) == ["Round 2: not played."]
+    expect tab.texts(css(".resigned small")) == ["Left the series"]
 
     take_turns(players, id, in_order)
     expect comes_to_say(tab, "cy won the series with a total of 12")
@@ -105,6 +106,7 @@ test "a player who is ahead resigns, and loses the series" {
     take_turns(players, id, in_order + [0, 1])
     tab = players[0].open_tab("/games/{id}")
     tab.click("Resign")
+    expect tab.is_visible("Resign from the whole series?")
     tab.click("Give up")
     expect comes_to_say(tab, "bo won the series by resignation")
     expect standings(tab) == ["ann (resigned)|11|1|12", "bo|1|1|2"] and crowned(tab) == ["bo"]
@@ -163,7 +165,7 @@ test "everyone sees how a round ended, until all have claimed in the next" {
       wait(2s)
       for tab in tabs {
         expect tab.texts(css(".recap h2, .recap p"))
-          == ["How round 1 ended", "bo took 1 + 4i. It scored ann 11 and bo 1."]
+          == ["How round 1 ended", "bo took 1 + 4i. Scores: ann 11, bo 1."]
         expect tab.attribute(css(".recap .seat-0 .largest"), "d")?.bytes.count(c => c == 'M') == 11
       }
     }

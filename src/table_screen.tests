@@ -153,3 +153,25 @@ test "one guest accepts and another declines, while the host and a watcher see w
     expect becomes_true(2s, () => guest.is_visible("ann's turn"))
   })
 }
+
+test "a host gets a series unless they choose a single game, and its table and invitation say so" {
+  is_series = each(true, false)
+  play(() => {
+    (host, bo) = (joined("ann").open_tab("/new"), joined("bo"))
+    if not is_series { host.click("Single game") }
+    host.click("Set up the table")
+    host.type("Seat a member", "bo")
+    host.press("enter")
+    expect host.screen().contains("This is a series.") == is_series
+
+    guest = bo.open_tab("/")
+    expect guest.is_visible("Invitation from ann") and guest.is_visible("Series") == is_series
+    guest.click(css(".game"))
+    expect guest.screen().contains("Accepting a seat accepts every round.") == is_series
+    guest.click("Accept the seat")
+    wait(2s)
+    host.click("Start the game")
+    expect host.is_visible("Your turn") and host.is_visible("Round 1 of 2") == is_series
+    expect host.count(css(".standings")) == if is_series { 1 } else { 0 }
+  })
+}

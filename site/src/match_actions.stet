@@ -10,13 +10,18 @@ import ../../src/playing
 
 pub view MatchActions(game: GameView, play: Play) {
   fn resign() {
-    detail = "You can't win this game then. The primes that you've claimed stay on the board."
-    if await dialog.confirm(
-      "Resign from this game?",
-      detail,
-      accept: "Give up",
-      is_destructive: true,
-    ) {
+    (question, detail) = match play.format {
+      :series => (
+        "Resign from the whole series?",
+        "You can't win it then, or play in its other rounds. Your primes stay on this round's board.",
+      )
+      :single => (
+        "Resign from this game?",
+        "You can't win this game then. The primes that you've claimed stay on the board.",
+      )
+    }
+
+    if await dialog.confirm(question, detail, accept: "Give up", is_destructive: true) {
       await Server.playing.resign(game.id)
     }
   }

@@ -51,6 +51,7 @@ pub view MatchView(game: GameView, play: Play) {
       if play.format is :series { <h2 class="round">{rounds.title(play, @round)}</h2> }
       <Scoreboard
         play={@shown}
+        format={play.format}
         position={@position}
         preview={@preview}
         turn={@turn}
@@ -81,7 +82,6 @@ pub view MatchView(game: GameView, play: Play) {
         chosen={edit @chosen}
         may_claim={@preview is not none and status.is_my_turn(game)}
       />
-      if play.format is :series { <StandingsTable play={play} position={@latest}/> }
       <History play={play} round={@round} names={@position.names} replayed={edit @replayed}/>
       if @replayed?.count is some(count) {
         <div class="alert row">
@@ -92,6 +92,7 @@ pub view MatchView(game: GameView, play: Play) {
           <button class="small end" on.click={@replayed = none}>"Back to now"</button>
         </div>
       }
+      if play.format is :series { <StandingsTable play={play} position={@latest}/> }
       <MatchActions game={game} play={play}/>
     </div>
   </main>

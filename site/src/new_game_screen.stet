@@ -1,6 +1,7 @@
-// Where a host chooses a board.
+// Where a host chooses a board, and a series or a single game.
 import router
 import ../../share/board { Board, Reach, Shape, max_reach, min_reach }
+import ../../share/play { Format }
 import ../../src/account
 import ../../src/game { Title }
 import ../../src/hosting
@@ -9,13 +10,14 @@ import ./mini_map { MiniMap }
 
 view NewGameScreen() at "/new" in Shell {
   live name = await Server.account.my_name()
+  var format = Format.series
   var shape = Shape.disc
   var reach: Reach = 6
   var has_wild_prime = false
   live board = Board { shape: @shape, reach: @reach, has_wild_prime: @has_wild_prime }
 
   fn create(title: Title) {
-    id = await Server.hosting.create(title, @board, :single)
+    id = await Server.hosting.create(title, @board, @format)
     router.push("/games/{id}")
   }
 
@@ -29,6 +31,17 @@ view NewGameScreen() at "/new" in Shell {
       // allow(unchecked-edit): the name is only a suggestion, for a game that's new.
       <form on.submit={await create(form)}>
         <Field label="Name of the game" name="title" value="{@name}'s game" required/>
+        <fieldset>
+          <legend>"Kind of game"</legend>
+          <div class="segmented">
+            for choice in Format.all {
+              <button type="button" aria-pressed={choice == @format} on.click={@format = choice}>
+                {choice.label}
+              </button>
+            }
+          </div>
+          <small class="muted">{format_note(@format)}</small>
+        </fieldset>
         <fieldset>
           <legend>"Shape"</legend>
           <div class="segmented">
@@ -48,7 +61,7 @@ view NewGameScreen() at "/new" in Shell {
             <input type="checkbox" role="switch" checked={edit @has_wild_prime}/>"1 + i stays wild"
           </label>
           <small class="muted">
-            "The prime 1 + i divides half of the board, so whoever opens can take it and will usually win. For a close game, let nobody claim it."
+            "The prime 1 + i divides half of the board, so whoever opens can take it and will usually win that game or round. For a close game, let nobody claim it."
           </small>
         </div>
         <footer><button class="primary">"Set up the table"</button></footer>
@@ -56,6 +69,11 @@ view NewGameScreen() at "/new" in Shell {
       <BoardPreview board={@board}/>
     </div>
   </main>
+}
+
+pub table format_note(format: Format) -> Str {
+  :series => "This is a series. Each seat in turn opens one round, and the scores are added up."
+  :single => "This is a single game, which the first seat opens."
 }
 
 pub view BoardPreview(board: Board) {

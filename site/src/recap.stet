@@ -1,6 +1,5 @@
 // How the previous round ended. Its last claim clears the board, so nobody has seen that yet.
 import ../../share/play { Play }
-import ../../share/wording
 import ../../src/games { GameView }
 import ./mini_map { MiniMap }
 import ./primes_lists { Replay }
@@ -23,9 +22,7 @@ pub view Recap(game: GameView, play: Play, on.replay: Replay) {
     <MiniMap board={game.board} territory={position.territory}/>
     <div>
       <h2>"How round {round + 1} ended"</h2>
-      <p>
-        "{position.names[last.seat]} took {last.prime.text()}. It scored {wording.list_names(scores)}."
-      </p>
+      <p>"{position.names[last.seat]} took {last.prime.text()}. Scores: {scores.join(", ")}."</p>
       <button class="link" on.click={on.replay(Replay { round, count: claims.size })}>
         "Look at its last board"
       </button>

@@ -1,11 +1,13 @@
 // Each player's score, and what a claim that's being considered would do to it.
 import icons { Icon }
 import ../../share/ownership { Seat }
-import ../../share/play { Play }
+import ../../share/play { Format, Play }
 import ./position { Position }
 
+// In a series, `play` is just the round that's shown.
 pub view Scoreboard(
   play: Play,
+  format: Format,
   position: Position,
   preview: Position?,
   turn: Seat?,
@@ -21,7 +23,7 @@ pub view Scoreboard(
           <strong>
             {position.names[seat]} if seat == my_seat { " (you)" }
           </strong>
-          <small>{holdings(play, position, seat)}</small>
+          <small>{holdings(play, format, position, seat)}</small>
         </div>
         if winners.has(seat) { <Crown/> }
         <span class="score number" title="The size of their largest region">
@@ -39,8 +41,9 @@ pub view Crown() {
   <span class="crown" role="img" aria-label="Winner"><Icon name={icons.crown}/></span>
 }
 
-fn holdings(play: Play, position: Position, seat: Seat) -> Text {
+fn holdings(play: Play, format: Format, position: Position, seat: Seat) -> Text {
   primes = play.claims.count(made => made.seat == seat).with_noun("prime", "primes")
   points = position.territory.area(seat).with_noun("point", "points")
-  if play.is_in(seat) { "{primes}, {points} in all" } else { "Resigned with {primes}" }
+  if play.is_in(seat) { return "{primes}, {points} in all" }
+  if format is :series { "Left the series" } else { "Resigned with {primes}" }
 }

@@ -36,7 +36,8 @@ pub view StandingsTable(play: Play, position: Position) {
           <div class="entrant">
             <span class="token seat-{row.seat}"></span>
             <span class="name">
-              {row.name} if not play.is_in(row.seat) { <small class="muted">" (resigned)"</small> }
+              <span title={row.name}>{row.name}</span>
+              if not play.is_in(row.seat) { <small class="muted">" (resigned)"</small> }
             </span>
             if @winners.has(row.seat) { <Crown/> }
           </div>
@@ -55,7 +56,7 @@ fn columns_for(play: Play) -> List<data_table.Column> {
     data_table.column("{round}", "{round + 1}", numeric: true, has_data: false)
   })
 
-  columns.insert(0, data_table.column("name", "Player", sortable: false, cell_class: "wrap"))
+  columns.insert(0, data_table.column("name", "Player", sortable: false))
   columns.push(data_table.column("total", "Total", sortable: false))
   columns
 }

@@ -13,7 +13,7 @@ import ../../share/play { min_players }
 import ../../src/games { GameView, NamedPlayer }
 import ../../src/hosting
 import ../../src/lobby
-import ./new_game_screen { BoardPreview }
+import ./new_game_screen { BoardPreview, format_note }
 import ./status
 
 pub view TableView(game: GameView) {
@@ -29,6 +29,12 @@ pub view TableView(game: GameView) {
           "Waiting for {game.host_name} to start the game."
         }
       </p>
+      if game.format is :series {
+        <p class="series">
+          {format_note(game.format)}
+          if not game.is_mine_to_host { " Accepting a seat accepts every round." }
+        </p>
+      }
     </hgroup>
     <div class="beside-map">
       <div class="stack">
@@ -94,7 +100,7 @@ view SeatRow(game: GameView, seated: NamedPlayer) {
     if game.invited.has(seated.player) {
       <span class="badge warning">"Hasn't accepted"</span>
     }
-    if seat == 0 { <small class="muted">"opens"</small> }
+    if seat == 0 and game.format is :single { <small class="muted">"opens"</small> }
     if game.is_mine_to_host {
       <button
         class="ghost icon small"
