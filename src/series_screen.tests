@@ -1,5 +1,5 @@
 // A series, through the page. The scores are those that the owner gave.
-import test_tabs { BrowserTab, css }
+import test_tabs { BrowserTab, css, open_tab }
 import server/scenarios { wait }
 import ./account { joined }
 import ./board_screen { cell, explanation }
@@ -232,5 +232,15 @@ test "a watcher has a point explained as it stood at any turn of any round" {
     expect explanation(tab)[1].starts_with("ann and bo hold 1 each.")
     tab.click("Claim 1: bo took 1 + i")
     expect explanation(tab)[1].starts_with("It belongs to bo, who holds 1 of its 2 factors.")
+  })
+}
+
+test "the page of rules teaches a visitor how a series goes" {
+  play(() => {
+    tab = open_tab("/rules")
+    expect tab.texts(css("#series h3")) == ["Rounds", "Resigning", "Winning"]
+    for rule in ["one round for each seat", "leave the whole series", "owned the most points"] {
+      expect tab.has_text(css("#series"), rule)
+    }
   })
 }

@@ -48,6 +48,7 @@ view RulesScreen() at "/rules" in Layout {
           }
         </div>
       </div>
+      <SeriesRules/>
     </main>
   </div>
 }
@@ -70,7 +71,7 @@ view Rules(on.show: Gaussian) {
         "A tied point connects nothing, so a tie can cut a rival's land in two."
       </Rule>
       <Rule title="Build the largest region." point={Gaussian(-3, 3)} on.show={on.show(value)}>
-        "Your score is the size of your largest group of points that are joined by their sides. When every prime is claimed, the best score wins."
+        "Your score is the size of your largest group of points that are joined by their sides. When every prime is claimed, the best score wins a single game, and level scores share it."
       </Rule>
     </ol>
     <p>
@@ -88,4 +89,37 @@ view Rule(title: Str, point: Gaussian, children: view(), on.show: Gaussian) {
     <p>children()</p>
     <button class="link" on.click={on.show(point)}>"Look at {point.text()}"</button>
   </li>
+}
+
+view SeriesRules() {
+  <section id="series">
+    <h2>"Playing a series"</h2>
+    <p>
+      "Whoever opens has a great advantage, so in a series everyone opens once. A host gets a series unless they choose a single game, and can't change that later. Accepting a seat accepts every round. Practice games are single games."
+    </p>
+    <div class="columns">
+      <Topic title="Rounds">
+        "There's one round for each seat. The first seat opens round 1, the second round 2, and so on, and turns go round from the opener. Each round is on the same board, with the same seats and colors, and every prime free again. A round's last claim begins the next at once. It's then the opener's turn, even if they made that claim, and their three days begin."
+      </Topic>
+      <Topic title="Resigning">
+        "If you resign, or are dropped after three days without a move, you leave the whole series and can't win it. Your primes stay yours for that round. A round isn't played if its opener has resigned before its first claim, and the others keep their numbers. A series ends when no round is left, or only one player is. A round that's cut short counts as it stands."
+      </Topic>
+      <Topic title="Winning">
+        "Your total is the sum of your scores in the rounds. Of those who haven't resigned, the highest total wins. If totals are level, whichever of those players owned the most points wins, counting all of theirs on each round's last board, joined up or not. If that's level too, they share the win."
+      </Topic>
+    </div>
+    <p>
+      "The standings have every round's scores, and the totals so far. You're shown how a round ended until everyone who's still in has claimed in the next. You can also look back at any turn of any round, and have any point explained as it stood, but you can only claim in the round that's being played."
+    </p>
+    <p>
+      "A series is one game in your lists and toward the limits on hosting, and its rematch is a series too."
+    </p>
+  </section>
+}
+
+view Topic(title: Str, children: view()) {
+  <div>
+    <h3>{title}</h3>
+    <p>children()</p>
+  </div>
 }
