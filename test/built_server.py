@@ -44,3 +44,12 @@ def call(export, **arguments):
         f"{URL}/_calls/{export}", json.dumps(arguments).encode(), headers
     )
     return json.loads(browser.open(request, timeout=30).read() or "null")
+
+
+def sign_in(name):
+    call("account/sign_in", email=f"{name}@example.com", password="a-password")
+
+
+def claims_in(game):
+    claims = call("games/one", id=game["id"])["play"]["claims"]
+    return [(claim["seat"], claim["prime"]["re"], claim["prime"]["im"]) for claim in claims]

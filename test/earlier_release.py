@@ -9,11 +9,7 @@ import pathlib
 import shutil
 import urllib.error
 
-from built_server import call, start_server, wait_until_serving
-
-
-def sign_in(name):
-    call("account/sign_in", email=f"{name}@example.com", password="a-password")
+from built_server import call, claims_in, sign_in, start_server, wait_until_serving
 
 
 def refusal(export, **arguments):
@@ -21,11 +17,6 @@ def refusal(export, **arguments):
         call(export, **arguments)
     except urllib.error.HTTPError as error:
         return json.load(error)["message"]
-
-
-def claims_in(game):
-    claims = call("games/one", id=game["id"])["play"]["claims"]
-    return [(claim["seat"], claim["prime"]["re"], claim["prime"]["im"]) for claim in claims]
 
 
 shutil.copytree(pathlib.Path(__file__).parent / "before_invitations", "data")
