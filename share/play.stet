@@ -29,7 +29,7 @@ pub data Play {
   resigned: List<Seat> = [],
   format: Format = :single,
   earlier: List<List<Claim>> = [],
-}
+} where earlier.size < player_count
 
 pub fn Play.new(board: Board, player_count: PlayerCount, format: Format = :single) -> Play {
   claim result.primes == board.primes() and result.player_count == player_count
@@ -102,15 +102,37 @@ fn Play.has_another_round(self) -> Bool {
 // If this round has ended, begins the next one that's to be played. It isn't part of `make_claim`,
 // so that a computer can try out a round's last claim and see the board that it leaves.
 pub fn Play.move_on(edit self) {
-  claim identical(self, Play { ..old self, claims: @claims, earlier: @earlier })
-  claim every round: Int { @claims_in(round) == old @claims_in(round) }
-  claim if old @has_round_ended() and not old @has_ended() {
-    @round() > old @round() and @claims.is_empty() and @turn() == @round()
+  proved require not @primes.is_empty()
+  spec was = old self
+  claim if was.has_round_ended() and not was.has_ended() {
+    @has_moved_on_from(was) and @turn() == @round()
   } else {
-    identical(self, old self)
+    identical(self, was)
   }
 
-  while @turn() is none and @has_another_round() { @earlier.push(replace(edit @claims, [])) }
+  // No round gains or loses a claim.
+  claim every round: Int { identical(@claims_in(round), was.claims_in(round)) }
+
+  while @turn() is none and @has_another_round() {
+    invariant identical(self, was)
+      or (@has_moved_on_from(was)
+        and was.has_round_ended()
+        and not was.has_ended()
+        and any opener in @round()..@player_count { @is_in(opener) })
+
+    @earlier.push(replace(edit @claims, []))
+  }
+}
+
+// It's at the start of a later round, and the opener of each one between has resigned.
+pub spec fn Play.has_moved_on_from(self, was: Play) -> Bool {
+  identical(self, Play { ..was, claims: [], earlier: @earlier })
+    and @round() > was.round()
+    and (every round in 0..was.round() { identical(@earlier[round], was.earlier[round]) })
+    and identical(@earlier[was.round()], was.claims)
+    and every round in was.round() + 1..@round() {
+      @earlier[round].is_empty() and not @is_in(round)
+    }
 }
 
 // `has_round_ended` only counts the claims. If each was for a different one of the game's primes,
@@ -149,6 +171,9 @@ pub fn Play.turn(self) -> Seat? {
     }
   }
 
+  // Only its own seat opens a round of a series.
+  claim if result is some(seat) and @format is :series and @claims.is_empty() { seat == @round() }
+
   // Nobody moves twice in a row in one round.
   claim if result is some(seat) and @claims.last() is some(latest) { seat != latest.seat }
 
@@ -159,15 +184,12 @@ pub fn Play.turn(self) -> Seat? {
     } else if @claims.last() is some(latest) {
       result is some(seat) and seat == (latest.seat + 1) % @player_count
     } else {
-      result is some(seat) and seat == @round() % @player_count
+      result == @round()
     }
   }
 
   if @claims.size >= @primes.size { return none }
-  if @format is :series and @claims.is_empty() and @resigned.any(seat => seat == @round()) {
-    return none
-  }
-
+  if @format is :series and @claims.is_empty() and not @is_in(@round()) { return none }
   seat = try @next_after(if @claims.last() is some(latest) { latest.seat } else { @round() - 1 })
   if @next_after(seat) == seat { none } else { seat }
 }

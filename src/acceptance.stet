@@ -52,10 +52,8 @@ pub fn a_player_can_resign(user: User, edit db: State, edit tx: Tx, id: Text) ->
     fails nothing {
   claim result
 
-  spec is_fair = saved_game(db, id) is some(game)
-    and game.play is some(play)
-    and not play.has_ended()
-    and is_still_in(user, game)
+  spec is_fair =
+    saved_game(db, id) is some(game) and game.play?.turn() is not none and is_still_in(user, game)
   playing.resign(user, edit db, edit tx, id) catch _ { return proof_only(not is_fair) }
   proof_only(is_fair and saved_game(db, id) is some(after) and not is_still_in(user, after))
 }

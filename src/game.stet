@@ -48,13 +48,15 @@ pub fn Game.is_over(self) -> Bool { @play is some(play) and play.is_over() }
 // Returns a copy to make a move in, and to give to `advance`.
 pub fn Game.play_in_progress(self) -> Play {
   play = @play else fail calls.invalid("That game hasn't started yet.")
-  if play.is_over() { fail calls.invalid("That game is over.") }
+  if play.turn() is none { fail calls.invalid("That game is over.") }
   play
 }
 
 // Someone who resigns out of turn doesn't give the player whose turn it is any more time. But a new
 // round is a new turn, even for the player who ended the last.
 pub fn Game.advance(edit self, take play: Play, now: Moment) {
+  proved require not play.primes.is_empty()
+
   play.move_on()
   if play.turn() != @play?.turn() or play.round() != @play?.round() { @turn_began = now }
   @play = play

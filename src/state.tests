@@ -320,12 +320,24 @@ test "a round begins just when the one before it ends" {
   expect not is_allowed("bo", series([8, 0]), series([8, 0], resigned: [1]))
   expect not is_allowed("bo", series([8, 1]), series([8, 1, 0], resigned: [1]))
   expect not is_allowed("bo", series([7]), series([8, 0, 0]))
+  expect is_allowed("ann", series([8, 8, 7]), series([8, 8, 8]))
 }
 
-test "each seat opens its own round of a series, and there's none after the last seat's" {
-  expect is_allowed("ann", series([8, 8, 7]), series([8, 8, 8]))
-  expect not is_allowed("ann", series([8, 8, 7]), series([8, 8, 8, 0]))
-  expect not is_allowed("ann", series([8, 8, 8, 0]), series([8, 8, 8, 1]))
+// Other rules refuse these changes too, so this asks the one rule by itself.
+test "each seat opens its own round of a series" {
+  fair = Change {
+    before: series([8, 0]),
+    after: series([8, 1]),
+    user_id: "bo",
+    now: Moment.epoch(),
+  }
+
+  expect fair.opens_rounds_fairly()
+  var opened_twice = series([8, 1])
+  if edit opened_twice.play is some(play) { play.claims[0].seat = 0 }
+  for after in [opened_twice, series([8, 0, 0])] {
+    expect not Change { ..fair, after }.opens_rounds_fairly()
+  }
 }
 
 test "a new round's first turn is timed afresh, even for the player who ended the last" {
