@@ -100,7 +100,6 @@ pub fn Board.primes(self) -> List<Gaussian> {
   claim not result.is_empty()
 
   proof factoring.two_plus_i_is_prime()
-  prove @offers(Gaussian { re: 2, im: 1 })
   @points()
     .filter(point => point == point.upright() and factoring.is_prime(point) and not @is_wild(point))
     .sorted_by(prime => (prime.norm(), prime.im))

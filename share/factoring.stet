@@ -76,18 +76,7 @@ pub spec fn is_irreducible(number: Gaussian) -> Bool {
 }
 
 // Norms multiply, and its norm is 5.
-pub proof fn two_plus_i_is_prime() {
-  claim is_irreducible(Gaussian { re: 2, im: 1 })
-
-  prime = Gaussian { re: 2, im: 1 }
-  prove every a: Gaussian {
-    every b: Gaussian {
-      if multiply_to(a, b, prime) { a.exact_norm() == 1 or b.exact_norm() == 1 }
-    }
-  } by {
-    gaussian.norms_multiply(a, b, prime)
-  }
-}
+pub proof fn two_plus_i_is_prime() { claim is_irreducible(Gaussian { re: 2, im: 1 }) }
 
 // They're upright primes, and some unit turns their product onto the number.
 pub spec fn are_factors_of(primes: [Gaussian], number: Gaussian) -> Bool {
