@@ -101,6 +101,17 @@ test "a member who can't sign in isn't dealt into a rematch, though they accepte
   })
 }
 
+test "an acceptance outlasts its member being disabled" {
+  play(() => {
+    (ann, (bo, bo_id)) = (joined("ann"), invited("bo"))
+    id = table_with(ann, [:member(bo_id)])
+    bo.send(Server.hosting.accept(id))
+    signed_in("admin").send(Server.people.set_disabled(bo_id, true))
+    start_game(ann, id)
+    expect shown(ann, id).play?.player_count == 2
+  })
+}
+
 type Move = seat | unseat | reorder | sit_down | accept | leave
 type Guest = Int where 0 <= it < 3
 type Answer = no_seat | asked | agreed
