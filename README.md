@@ -2,7 +2,9 @@
 
 A territory game on the Gaussian integers, for two to four players. They take turns claiming primes, every other point goes to whoever holds the most of its prime factors, and the largest connected region wins.
 
-A host chooses a board, and invites members, seats computer players, or opens the table to anyone. The board follows the game live. It explains any point's ownership, previews a claim before it's made, and can look back at each earlier turn. The page /rules teaches the game, and NOTES.md has the rules in full, with the questions that the spec leaves open.
+Whoever opens has a great advantage, so a game is a series unless its host chooses a single game. A series has a round for each seat, everyone opens once, and the scores are added up.
+
+A host chooses a board, and invites members, seats computer players, or opens the table to anyone. The board follows the game live. It explains any point's ownership, previews a claim before it's made, and can look back at each earlier turn of any round. The page /rules teaches the game, and NOTES.md has the rules in full.
 
 It's a web page and its server, written in Stet. The tests need Node 22.15 or later, Chromium and Python 3.
 
@@ -12,22 +14,28 @@ It's a web page and its server, written in Stet. The tests need Node 22.15 or la
     stet accept         # records the stored types, after they change
     stet release        # writes a release of the server, with the page in it, to out/
 
+The largest series takes a minute and a half, so it isn't among the tests. To play it:
+
+    stet build && PROGRAM=$PWD/tmp/main PORT=8090 URL=http://127.0.0.1:8090 slow/largest_series.py
+
 ## What's proved
 The proofs trust the store to save what it's given, and the sign-in to say who is asking. They don't rule out a request that panics, which saves nothing, or one that never ends.
 
 Of every change that the server can make (src/rules.stet). These are also checked at each change, but not on what another release saved.
 - Only the player whose turn it is can claim, and only the server claims for a computer. A claim is never taken back.
-- Only the primes of a game's own board can be claimed, each once, together with its rotations.
+- Only the primes of a game's own board can be claimed, each once in a single game or a round, together with its rotations.
 - Only the host seats other people, orders the seats, opens a table, starts a game or deletes it.
 - No game starts until each member in it, apart from its host, has accepted their seat. Nobody can accept for someone else, and an acceptance is kept for as long as its member has the seat.
 - A member gets no new game while 100 or more that they hosted are counted as having ended in the last 24 hours. The counting is only tested.
-- A game's board and title never change, and nor does the game that it's a rematch of. Once it has started, nor do its seats or who may watch it, and it's never deleted.
-- Nobody is made to resign until their turn has lasted three days by the server's clock, and then only by the host or a player who's still in. Nothing restarts or shortens a turn's time.
-- A finished game never changes.
+- A game's board and title never change, and nor does the game that it's a rematch of, or whether it's a series. Once it has started, nor do its seats or who may watch it, and it's never deleted.
+- Nobody is made to resign until their turn has lasted three days by the server's clock, and then only by the host or a player who's still in. Nothing restarts or shortens a turn's time, and a round's opener has three days afresh.
+- A round of a series begins just when the one before it ends, with every prime free. One is passed over only if its opener has resigned.
+- Each round is opened by its own seat. So nobody opens two, and if a series ends with two or more players still in, each has opened one.
+- A finished game never changes, and nor do the claims of a round that has ended.
 - Only staff can set someone else's name.
 
 Of a fair request (src/acceptance.stet):
-- A claim of a free prime, made in turn from a screen that's up to date, is accepted, and that prime is the one that's saved.
+- A claim of a free prime, made in turn from a screen that's up to date, is accepted, and that prime is the one that's saved. One from a screen that names another round is refused.
 - A player can resign, drop an idle player, take a free seat at an open table, accept a seat, or leave a table. A host can start a game that has two or more players, once all have accepted.
 - None of those depends on the daily limit.
 
@@ -36,9 +44,10 @@ Of the game's arithmetic (share/). How the page shows these answers is only test
 - Every point but 0 has a list of factors, which are prime and multiply back to it, allowing for rotation. That same list decides its owner.
 - A point belongs to the one player who has claimed more of its factors than any other has, counting repeats, and otherwise to nobody.
 - A score is the size of the player's largest connected region. A region has only that player's points, so a tied point connects nothing.
-- Turns go round the seats, skipping only those who have resigned. Nobody moves twice in a row.
-- A game ends when every prime is claimed, or fewer than two players are still in, and never sooner.
-- The winners are the players with the best score, among those who haven't resigned.
+- Turns go round the seats from the opener, skipping only those who have resigned. Nobody moves twice in a row within a round.
+- A single game ends when every prime is claimed, and a series when no round is left. Either also ends when fewer than two players are still in, and in no other way.
+- A single game's winners are the players with the best score, among those who haven't resigned.
+- A player's total in a series is the sum of their scores in its rounds, each worked out from that round's claims. Of those who haven't resigned, the best total wins, and then the most points owned. Players who are level on both share the win.
 
 Of who sees a game:
 - A game is opened for a member only if they host it, play in it, or it's open. The server also reads games to keep its lists and to move for computers. That those give nothing away is only tested.
@@ -47,6 +56,7 @@ Of who sees a game:
 ## What's checked at run time
 A change that would break one of these saves nothing.
 - A game has at most four players, and at least two once it has started. Nobody has two seats.
+- A series has no more rounds than seats.
 - An acceptance ends when its member leaves or is unseated.
 - Nobody takes a name that differs from another member's only in case, extra spaces or invisible characters.
 - A game has at most one rematch.
@@ -56,33 +66,35 @@ A change that would break one of these saves nothing.
 - That the server accepts the other fair requests, words its refusals well, and copes with races, lost replies, crashes and restarts.
 - That a host finds a member by their name, and that nobody takes a computer's name.
 - The limit of 20 games, that a member under the daily limit gets a new game, and how a rematch or a practice game is set up.
+- That a series counts as one game in the lists and toward both limits. Whole series are also compared with a plain model, in src/series_model.tests.
 - The order and the pages of the open games.
 - That a table and a game which were saved before members were asked still work. test/before_invitations/ has that release's data.
+- That games which were saved before there were series go on as single games. test/before_series/ has that release's data.
 - That a visitor is refused, and that no list or other reply gives away a private game, its moves, or an email address.
 - That a computer always finds a move, and how well it plays.
-- Sending a game to the page, and all that the page draws from it: colors, scores, previews, explanations, invitations and lists. The longest names are tried on screens from 320 pixels wide. Each point's written equation is multiplied out, on the largest board.
+- Sending a game to the page, and all that the page draws from it: colors, scores, standings, results, earlier rounds, previews, explanations, invitations and lists. The longest names are tried on screens from 320 pixels wide. Each point's written equation is multiplied out, on the largest board.
 - Accounts, which came with Stet's starter. The search for requests that break a rule never gets to set a password, since that takes a mailed code.
 
 ## Limits
+- A resignation makes the rounds of a series unequal. The rounds after it are shared among fewer players, so some who are still in may have opened against more rivals than others did.
 - An outage counts toward a turn's three days. After a long one, a player can be dropped who had no chance to move.
 - Letters that only look alike make different names. "Ann" with a Cyrillic А can pass for Ann, so a host may seat the wrong person.
 
 ## Finding your way
-- share/ has the game itself, from gaussian.stet up to play.stet. The server and the page both use it.
+- share/ has the game itself, from gaussian.stet up to play.stet and standings.stet. The server and the page both use it.
 - src/ is the server. state.stet has what it saves, rules.stet how that may change, access.stet who may do what, and naming.stet which names count as the same. acceptance.stet and privacy.stet are proofs, which nothing calls. The files named `*_screen.tests` test the page against it.
 - site/ is the page, which starts in site/src/app.stet.
 - Anyone can join, with a code that's mailed to their address, unless share/joining.stet says otherwise. Staff can invite members and disable them. Admins give roles, and can demote or disable each other.
 
-The page uses Stet's look, sortable, combobox, dialog, toasts, relative_time, avatar and icons. It leaves out these parts:
+The page uses Stet's look, data_table, sortable, combobox, dialog, tabs, toasts, relative_time, avatar and icons. It leaves out these parts:
 - zoomable takes the arrow keys, which move between the board's points here. The whole board fits on a phone, and each free prime also has a full-size button.
-- data_table has no table to draw. Games are cards with maps, and a scoreboard is at most four players in the order of their turns.
 - MultiSelect would list the players a second time, beside the seats that are dragged into order. A plain combobox adds to those.
 - list_keys moves along one axis, and the board has two. tooltips and shortcuts would add nothing to the panel that explains a point, which also works by touch.
 
 ## Putting it online
 Stet's pages are experimental, and `stet doc KNOWN.pages` lists their known bugs.
 
-Take a backup before you upgrade from a release in which members weren't asked to accept their seats. That release won't start on data that has an acceptance.
+Take a backup before you upgrade from a release that had no series, since it may not start on data that this one has saved.
 
 For a hosting service, run `stet release --verify --target x86_64-linux-gnu` and then `stet deploy docker`, which adds a Dockerfile and out/backup. Ship everything in out/, and give it these settings. `stet doc DEPLOY BACKUPS` has the rest.
 - HOST=0.0.0.0 serves other machines, and PORT is 8080 by default. HOSTS lists the names that people call it by, separated by commas, such as notes.example.com or a router's nas.lan or nas.fritz.box. The server refuses any other, apart from an address or a local name such as localhost.
