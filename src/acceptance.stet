@@ -55,6 +55,10 @@ pub fn a_player_can_resign(user: User, edit db: State, edit tx: Tx, id: Text) ->
   spec is_fair =
     saved_game(db, id) is some(game) and game.play?.turn() is not none and is_still_in(user, game)
   playing.resign(user, edit db, edit tx, id) catch _ { return proof_only(not is_fair) }
+  prove saved_game(db, id) is some(game)
+    and game.play is some(play)
+    and play.resigned.last() is some(seat)
+    and game.players.get(seat) == Player.member(user.id)
   proof_only(is_fair and saved_game(db, id) is some(after) and not is_still_in(user, after))
 }
 
