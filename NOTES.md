@@ -1,7 +1,7 @@
 # Notes
 
 ## Open questions
-There are none.
+- Should a table that's set to start by itself wait for an invitation to be answered? The ticket starts it as soon as enough seats are taken, but no game may start with a member who hasn't accepted. For now it waits, even if there are enough players without that member. So one unanswered invitation holds it up until the host comes back. The other choice is to start without them, which would take away a seat that the host gave.
 
 ## Rules that always hold
 Who may see and do what:
@@ -9,7 +9,9 @@ Who may see and do what:
 - A member sees other members' names, and nobody can take one that reads like another's. Case, extra spaces and invisible characters make no difference to that, but letters that only look alike make different names. Only staff see email addresses.
 - A private game is seen only by its host and its players. Any member can watch an open one.
 - Only the host seats other people, orders the seats, opens the table, starts the game or deletes it. A member can take a free seat at an open table, and can leave any table before it starts.
-- No game starts with a member who hasn't accepted their seat, and nobody can accept for someone else. The host, computers, and a member who takes a free seat count as having accepted.
+- Only the host sets "Start by itself", and only until the game starts. It's Off for a new table and a rematch.
+- A table starts by itself only if its own host asked for that, and never with fewer players than they chose. That counts as the host's starting it.
+- No game starts with a member who hasn't accepted their seat, even by itself, and nobody can accept for someone else. The host, computers, and a member who takes a free seat count as having accepted.
 - An acceptance covers every round of a series. It lasts while seats are reordered and others come and go, and outlasts its member being disabled. It ends when that member leaves or is unseated.
 - The daily limit never stops anyone from joining, starting, playing or finishing a game that's already set up. Neither limit on hosting holds up the next round of a series.
 - Staff and admins look after accounts, and have no special power over games.
@@ -37,12 +39,17 @@ A series:
 - A player who resigns or is dropped leaves the whole series. A round isn't played if its opener has resigned before its first claim, and the other rounds keep their numbers.
 - It ends when no round is left, or at once when only one player is. A round that's cut short counts as it stands.
 - A round that has ended never changes, and a player's total is always the sum of their scores in the rounds.
+- The total at the top of the page is always the one in the standings, also while looking back or trying out a claim.
 - Of those who haven't resigned, the highest total wins. If totals are level, whichever of those players owned the most points wins, counting all of theirs on each round's last board. If that's level too, they share the win.
 
 ## Other rules that a player would notice
 - A name has at most 30 characters, and a game's name 60. Nobody can take a computer's name, "You" or "A former member".
 - A host who searches for a member is offered eight at most, and first the one whose whole name they typed.
 - A member who is seated by someone else, by hand or at a rematch, accepts the seat or declines it by leaving. A start is refused until all have accepted, and the refusal names those who haven't.
+- "Start by itself" is Off, or 2, 3 or 4 players. The game starts as soon as at least that many seats are taken and all have accepted, with the seats in the order that they have then. The first turn's three days begin then.
+- So choosing a number that the table already has can start it, and so can accepting the last invitation, declining it, or unseating that member.
+- Computers count toward that number, and the host only if they have a seat. The host needn't be signed in, and the setting outlasts their being disabled. They can still start by hand, whatever it is.
+- A table and its card tell everyone who may see them that it starts by itself, and whether that also waits for an acceptance. It's Off for every table that was saved before there was such a setting.
 - At a table that was saved before members were asked, only the host and computers have accepted. A game that had started by then goes on.
 - No mail is sent about games, so players find their turns and invitations at the top of the first screen.
 - The first screen lists other people's open games, twelve at a time. The tables that have a free seat and haven't started come first, from the one that was set up last. The rest follow, from the one that was active last.
@@ -52,7 +59,7 @@ A series:
 - A series is one game in every list and toward both limits on hosting, and isn't finished until it ends. Its table, invitation and cards say that it's a series.
 - Turns go round the seats in order from the opener, and nobody can pass. So those who move first may get one more prime than the last.
 - Players who are level on the best score share a single game's win.
-- A series shows its round, and each player's score in every round and total so far, which includes the round that's being played. Its card shows the round and the totals.
+- A series shows its round, and each player's score in every round and total so far, which includes the round that's being played. The top of the page has each player's score in the round that's shown, and their total beside it, each with its label. A single game shows no totals. A series' card shows the round and the totals.
 - The last round that was played is shown as it ended, until everyone still in has claimed in the new one, or the series ends.
 - A finished series shows the last round that had a claim, and any round with no claim as not played. Its result gives the counts of points owned only if they put someone with the best total out of the win.
 - A computer plays each round for its own sake, without regard to the totals.
