@@ -3,7 +3,7 @@ import calls
 import ../share/board { Board }
 import ../share/computers { Computer }
 import ../share/ownership { Seat, max_players }
-import ../share/play { Format, Play }
+import ../share/play { Format, Play, PlayerCount }
 
 pub type Title = Text
   where not it.is_blank() and it.char_count() <= 60, "Give the game a name of up to 60 characters."
@@ -14,7 +14,8 @@ pub type Player = member(Text) | computer(Computer)
 // `players` are in the order of their seats, and `play` is none until the game starts. Before
 // that, `turn_began` is when it was set up, and after the last turn, it's when that ended.
 // `accepted` has the ids of the members who have said yes to their seats. The host needn't. It's
-// empty in a game that started before members were asked.
+// empty in a game that started before members were asked. `auto_start` is how many players the
+// table starts by itself at, if its host has asked for that.
 pub data Game {
   title: Title,
   host_id: Text,
@@ -26,6 +27,7 @@ pub data Game {
   rematch_of: Text? = none,
   accepted: List<Text> = [],
   format: Format = :single,
+  auto_start: PlayerCount? = none,
 }
   where players.size <= max_players
     and players.all(player => players.count(other => other == player) == 1)

@@ -2,7 +2,7 @@
 import server/backend { User }
 import ../share/board { Board }
 import ../share/ownership { Seat }
-import ../share/play { Format, Play }
+import ../share/play { Format, Play, PlayerCount }
 import ./access
 import ./account
 import ./game { Game, Player }
@@ -19,6 +19,7 @@ pub data GameView {
   board: Board,
   format: Format,
   is_open: Bool,
+  auto_start: PlayerCount?,
   players: List<NamedPlayer>,
   invited: List<Player>,
   play: Play?,
@@ -40,6 +41,7 @@ pub fn view_of(db: State, user: User, id: Str, game: Game) -> GameView {
     board: game.board,
     format: game.format,
     is_open: game.is_open,
+    auto_start: game.auto_start,
     players: game.players.map(player => NamedPlayer { player, name: name_of(db, player) }),
     invited: game.invited(),
     play: game.play,

@@ -63,6 +63,7 @@ export mutation rematch(user: User, edit db: State, edit tx: Tx, id: Text) -> Te
     turn_began: tx.now,
     rematch_of: id,
     accepted: [],
+    auto_start: none,
   }
 
   add_game(edit db, edit tx, game)
@@ -87,6 +88,11 @@ fn add_game(edit db: State, edit tx: Tx, take game: Game) -> Text {
 // Any member can watch an open game, and take a free seat before it starts.
 export mutation set_open(user: User, edit db: State, id: Text, is_open: Bool) {
   db.save(id, Game { ..access.hosted_table(db, user, id), is_open })
+}
+
+// Has the table start by itself at `count` players, or with none, only by hand.
+export mutation set_auto_start(user: User, edit db: State, id: Text, count: PlayerCount?) {
+  db.save(id, Game { ..access.hosted_table(db, user, id), auto_start: count })
 }
 
 // A member who is seated by the host then has to accept.

@@ -43,6 +43,7 @@ test "only the host arranges a table, and only until it starts" {
       Server.hosting.reorder(id, players[0], none),
       Server.hosting.start(id, Seen.of(players)),
       Server.hosting.set_open(id, false),
+      Server.hosting.set_auto_start(id, 2),
       Server.hosting.delete(id),
     ]
 

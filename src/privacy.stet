@@ -4,6 +4,7 @@ import calls { Seen }
 import server/backend { Tx, User }
 import ../share/gaussian { Gaussian }
 import ../share/ownership { Seat }
+import ../share/play { PlayerCount }
 import ./access { may_see, saved_game }
 import ./game { Player }
 import ./games
@@ -17,6 +18,7 @@ pub type Request =
   | one
   | rematch
   | set_open(Bool)
+  | set_auto_start(PlayerCount?)
   | seat(Player)
   | unseat(Player)
   | reorder(Player, Player?)
@@ -61,6 +63,7 @@ fn send(user: User, edit db: State, edit tx: Tx, id: Text, request: Request) {
     :one => _ = games.one(user, db, id)
     :rematch => _ = hosting.rematch(user, edit db, edit tx, id)
     :set_open(is_open) => hosting.set_open(user, edit db, id, is_open)
+    :set_auto_start(count) => hosting.set_auto_start(user, edit db, id, count)
     :seat(player) => hosting.seat(user, edit db, id, player)
     :unseat(player) => hosting.unseat(user, edit db, id, player)
     :reorder(player, next) => hosting.reorder(user, edit db, id, player, next)

@@ -44,6 +44,13 @@ pub fn Change.is_seated_by_host(self) -> Bool {
       or after.players == before.players.filter(other => other != user))
 }
 
+// It's off at first, so whatever a table has, its own host chose for that table.
+pub fn Change.leaves_auto_start_to_host(self) -> Bool {
+  after = @after else return true
+  before = @before else return after.auto_start is none
+  after.auto_start == before.auto_start or (before.host_id == @user_id and before.play is none)
+}
+
 // A member gives their own acceptance, and it lasts for as long as they have the seat. Game's
 // `where` ends it then.
 pub fn Change.accepts_only_for_oneself(self) -> Bool {

@@ -138,6 +138,10 @@ pub State is saved_state.Stored {
     kept_seating = tx.keeps_rule("only the host seats others, starts a game or deletes it", by_host)
     proved require kept_seating
 
+    is_chosen = all_games(before.games, games, tx, change => change.leaves_auto_start_to_host())
+    kept_choice = tx.keeps_rule("only its host sets a table to start by itself", is_chosen)
+    proved require kept_choice
+
     is_own = all_games(before.games, games, tx, change => change.accepts_only_for_oneself())
     kept_own = tx.keeps_rule("a member accepts their own seat, until they lose it", is_own)
     proved require kept_own

@@ -145,6 +145,21 @@ test "only the host orders the seats, even a member's own" {
   expect is_allowed("ann", open, cy_first) and not is_allowed("cy", open, cy_first)
 }
 
+test "only its host sets a table to start by itself, and only until it starts" {
+  (was, now) = each((none, some(3)), (some(4), some(3)), (some(3), none))
+  (before, after) = (Game { ..table(), auto_start: was }, Game { ..table(), auto_start: now })
+  expect is_allowed("ann", before, after) and not is_allowed(each("bo", "cy", ""), before, after)
+  expect not is_allowed(
+    "ann",
+    Game { ..started(), auto_start: was },
+    Game { ..started(), auto_start: now },
+  )
+}
+
+test "a new table isn't set to start by itself" {
+  expect not is_allowed("ann", none, Game { ..invitation(), auto_start: 3 })
+}
+
 test "nobody accepts a seat for someone else" {
   expect is_allowed("bo", invitation(), table())
   with_cy = Game { ..invitation(), players: [:member("ann"), :member("bo"), :member("cy")] }
