@@ -79,34 +79,39 @@ pub fn an_idle_player_can_be_dropped(
   proof_only(is_fair and saved_game(db, id)?.play is some(play) and play.resigned.has(seat))
 }
 
-pub fn a_free_seat_can_be_taken(user: User, edit db: State, id: Text) -> ProofOnly<Bool>
-    fails nothing {
+pub fn a_free_seat_can_be_taken(
+  user: User,
+  edit db: State,
+  edit tx: Tx,
+  id: Text,
+) -> ProofOnly<Bool> fails nothing {
   claim result
 
   spec has_room = saved_game(db, id) is some(game)
     and game.is_open
     and game.play is none
     and game.players.size < 4
-  hosting.sit_down(user, edit db, id) catch _ { return proof_only(not has_room) }
+  hosting.sit_down(user, edit db, edit tx, id) catch _ { return proof_only(not has_room) }
   proof_only(saved_game(db, id) is some(after) and has_accepted(user, after))
 }
 
-pub fn a_seat_can_be_accepted(user: User, edit db: State, id: Text) -> ProofOnly<Bool>
+pub fn a_seat_can_be_accepted(user: User, edit db: State, edit tx: Tx, id: Text) -> ProofOnly<Bool>
     fails nothing {
   claim result
 
   spec is_seated =
     saved_game(db, id) is some(game) and game.play is none and game.players.has(:member(user.id))
-  hosting.accept(user, edit db, id) catch _ { return proof_only(not is_seated) }
+  hosting.accept(user, edit db, edit tx, id) catch _ { return proof_only(not is_seated) }
   proof_only(is_seated and saved_game(db, id) is some(after) and has_accepted(user, after))
 }
 
-pub fn a_table_can_be_left(user: User, edit db: State, id: Text) -> ProofOnly<Bool> fails nothing {
+pub fn a_table_can_be_left(user: User, edit db: State, edit tx: Tx, id: Text) -> ProofOnly<Bool>
+    fails nothing {
   claim result
 
   spec is_seated =
     saved_game(db, id) is some(game) and game.play is none and game.players.has(:member(user.id))
-  hosting.leave(user, edit db, id) catch _ { return proof_only(not is_seated) }
+  hosting.leave(user, edit db, edit tx, id) catch _ { return proof_only(not is_seated) }
   proof_only(saved_game(db, id) is some(after) and not after.players.has(:member(user.id)))
 }
 

@@ -1,4 +1,5 @@
-// A game as it's saved. It's a table that's being seated until its host starts it.
+// A game as it's saved. It's a table that's being seated until its host starts it, by hand or
+// with `auto_start`.
 import calls
 import ../share/board { Board }
 import ../share/computers { Computer }

@@ -86,61 +86,84 @@ fn add_game(edit db: State, edit tx: Tx, take game: Game) -> Text {
 }
 
 // Any member can watch an open game, and take a free seat before it starts.
-export mutation set_open(user: User, edit db: State, id: Text, is_open: Bool) {
-  db.save(id, Game { ..access.hosted_table(db, user, id), is_open })
+export mutation set_open(user: User, edit db: State, edit tx: Tx, id: Text, is_open: Bool) {
+  save_table(edit db, id, Game { ..access.hosted_table(db, user, id), is_open }, tx.now)
 }
 
 // Has the table start by itself at `count` players, or with none, only by hand.
-export mutation set_auto_start(user: User, edit db: State, id: Text, count: PlayerCount?) {
-  db.save(id, Game { ..access.hosted_table(db, user, id), auto_start: count })
+export mutation set_auto_start(
+  user: User,
+  edit db: State,
+  edit tx: Tx,
+  id: Text,
+  count: PlayerCount?,
+) {
+  save_table(edit db, id, Game { ..access.hosted_table(db, user, id), auto_start: count }, tx.now)
 }
 
 // A member who is seated by the host then has to accept.
-export mutation seat(user: User, edit db: State, id: Text, player: Player) {
+export mutation seat(user: User, edit db: State, edit tx: Tx, id: Text, player: Player) {
   var game = access.hosted_table(db, user, id)
   if player is :member(member_id) and not db.names.has(member_id) {
     fail calls.invalid("That person is no longer a member.")
   }
 
   add_player(edit game, player)
-  db.save(id, game)
+  save_table(edit db, id, game, tx.now)
 }
 
-export mutation unseat(user: User, edit db: State, id: Text, player: Player) {
+export mutation unseat(user: User, edit db: State, edit tx: Tx, id: Text, player: Player) {
   var game = access.hosted_table(db, user, id)
   game.unseat(player)
-  db.save(id, game)
+  save_table(edit db, id, game, tx.now)
 }
 
 // Puts `player` just before `next`, or last if there's no such player.
-export mutation reorder(user: User, edit db: State, id: Text, player: Player, next: Player?) {
+export mutation reorder(
+  user: User,
+  edit db: State,
+  edit tx: Tx,
+  id: Text,
+  player: Player,
+  next: Player?,
+) {
   var game = access.hosted_table(db, user, id)
   if not game.players.has(player) { fail calls.invalid("They've left the table.") }
   var players = game.players.filter(other => other != player)
   players.insert(players.find_where(other => other == next) else players.size, player)
   game.players = players
-  db.save(id, game)
+  save_table(edit db, id, game, tx.now)
 }
 
 // Only an open table can be seen by someone who has no seat, apart from its host.
-export mutation sit_down(user: User, edit db: State, id: Text) {
+export mutation sit_down(user: User, edit db: State, edit tx: Tx, id: Text) {
   var game = access.table(db, user, id)
   add_player(edit game, :member(user.id))
   game.accept(user.id)
-  db.save(id, game)
+  save_table(edit db, id, game, tx.now)
 }
 
-export mutation accept(user: User, edit db: State, id: Text) {
+export mutation accept(user: User, edit db: State, edit tx: Tx, id: Text) {
   var game = access.table(db, user, id)
   _ = access.own_seat(user, game)
   game.accept(user.id)
-  db.save(id, game)
+  save_table(edit db, id, game, tx.now)
 }
 
 // This is also how an invitation is declined.
-export mutation leave(user: User, edit db: State, id: Text) {
+export mutation leave(user: User, edit db: State, edit tx: Tx, id: Text) {
   var game = access.table(db, user, id)
   game.unseat(:member(user.id))
+  save_table(edit db, id, game, tx.now)
+}
+
+// Every change to a table ends here, so the one that makes it ready also starts it. It waits for
+// invitations to be answered, just as a start by hand does.
+fn save_table(edit db: State, id: Str, take game: Game, now: Moment) {
+  if game.auto_start is some(count) and game.players.size >= count and game.invited().is_empty() {
+    game.advance(Play(game.board, PlayerCount(game.players.size), game.format), now)
+  }
+
   db.save(id, game)
 }
 

@@ -62,14 +62,14 @@ fn send(user: User, edit db: State, edit tx: Tx, id: Text, request: Request) {
   match request {
     :one => _ = games.one(user, db, id)
     :rematch => _ = hosting.rematch(user, edit db, edit tx, id)
-    :set_open(is_open) => hosting.set_open(user, edit db, id, is_open)
-    :set_auto_start(count) => hosting.set_auto_start(user, edit db, id, count)
-    :seat(player) => hosting.seat(user, edit db, id, player)
-    :unseat(player) => hosting.unseat(user, edit db, id, player)
-    :reorder(player, next) => hosting.reorder(user, edit db, id, player, next)
-    :sit_down => hosting.sit_down(user, edit db, id)
-    :accept => hosting.accept(user, edit db, id)
-    :leave => hosting.leave(user, edit db, id)
+    :set_open(is_open) => hosting.set_open(user, edit db, edit tx, id, is_open)
+    :set_auto_start(count) => hosting.set_auto_start(user, edit db, edit tx, id, count)
+    :seat(player) => hosting.seat(user, edit db, edit tx, id, player)
+    :unseat(player) => hosting.unseat(user, edit db, edit tx, id, player)
+    :reorder(player, next) => hosting.reorder(user, edit db, edit tx, id, player, next)
+    :sit_down => hosting.sit_down(user, edit db, edit tx, id)
+    :accept => hosting.accept(user, edit db, edit tx, id)
+    :leave => hosting.leave(user, edit db, edit tx, id)
     :start(seen) => hosting.start(user, edit db, edit tx, id, seen)
     :delete => hosting.delete(user, edit db, id)
     :make_claim(point, claims, round) =>

@@ -30,13 +30,14 @@ pub fn Change.keeps_its_format(self) -> Bool {
     and (after.play is none or after.play?.format == (@before?.play?.format else after.format))
 }
 
-// Anyone but the host may only take the last seat, or give up their own.
+// Anyone but the host may only take the last seat, or give up their own. Their change starts the
+// game only if it leaves as many players as the host asked for.
 pub fn Change.is_seated_by_host(self) -> Bool {
   before = @before else return true
   if before.play is not none or before.host_id == @user_id { return true }
   after = @after else return false
   user = Player.member(@user_id)
-  after.play is none
+  (after.play is none or (before.auto_start is some(count) and after.players.size >= count))
     and after.is_open == before.is_open
     and (before.is_open or before.players.has(user))
     and (after.players == before.players
@@ -51,6 +52,13 @@ pub fn Change.leaves_auto_start_to_host(self) -> Bool {
   after.auto_start == before.auto_start or (before.host_id == @user_id and before.play is none)
 }
 
+// A table that has the players its host asked for is only left waiting for an acceptance.
+pub fn Change.starts_when_it_fills(self) -> Bool {
+  after = @after else return true
+  count = after.auto_start else return true
+  after.play is not none or after.players.size < count or not have_all_accepted(after)
+}
+
 // A member gives their own acceptance, and it lasts for as long as they have the seat. Game's
 // `where` ends it then.
 pub fn Change.accepts_only_for_oneself(self) -> Bool {
@@ -63,8 +71,12 @@ pub fn Change.accepts_only_for_oneself(self) -> Bool {
 pub fn Change.starts_once_all_accept(self) -> Bool {
   after = @after else return true
   if after.play is none or @before?.play is not none { return true }
-  after.players.all(player => match player {
-    :member(id) => id == after.host_id or after.accepted.has(id)
+  have_all_accepted(after)
+}
+
+fn have_all_accepted(game: Game) -> Bool {
+  game.players.all(player => match player {
+    :member(id) => id == game.host_id or game.accepted.has(id)
     :computer(_) => true
   })
 }

@@ -142,6 +142,10 @@ pub State is saved_state.Stored {
     kept_choice = tx.keeps_rule("only its host sets a table to start by itself", is_chosen)
     proved require kept_choice
 
+    is_prompt = all_games(before.games, games, tx, change => change.starts_when_it_fills())
+    kept_prompt = tx.keeps_rule("a table that's set to start by itself does so at once", is_prompt)
+    proved require kept_prompt
+
     is_own = all_games(before.games, games, tx, change => change.accepts_only_for_oneself())
     kept_own = tx.keeps_rule("a member accepts their own seat, until they lose it", is_own)
     proved require kept_own

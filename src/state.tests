@@ -3,7 +3,7 @@
 import ../share/board { Board }
 import ../share/gaussian { Gaussian }
 import ../share/ownership { Seat }
-import ../share/play { Claim, Format, Play }
+import ../share/play { Claim, Format, Play, PlayerCount }
 import ./game { Player }
 import ./helpers { small_board }
 
@@ -158,6 +158,38 @@ test "only its host sets a table to start by itself, and only until it starts" {
 
 test "a new table isn't set to start by itself" {
   expect not is_allowed("ann", none, Game { ..invitation(), auto_start: 3 })
+}
+
+// An open table, at which Cy has just taken the third seat.
+fn with_third(auto_start: PlayerCount?, has_started: Bool, accepted: List<Text>) -> Game {
+  Game {
+    ..table(),
+    is_open: true,
+    players: [:member("ann"), :member("bo"), :member("cy")],
+    accepted,
+    auto_start,
+    play: if has_started { Play(small_board, 3) } else { none },
+  }
+}
+
+test "a guest's seat starts a game just when it makes as many players as the host asked for" {
+  (auto_start, has_started) = (each(none, some(3), some(4)), each(false, true))
+  before = Game { ..table(), is_open: true, auto_start }
+  expect is_allowed("cy", before, with_third(auto_start, has_started, ["bo", "cy"]))
+    == (has_started == (auto_start == 3))
+}
+
+test "a table that has filled waits for an acceptance, and starts with it" {
+  (waiting, has_started) = (with_third(3, false, ["cy"]), each(false, true))
+  before = Game { ..invitation(), is_open: true, auto_start: 3 }
+  expect is_allowed("cy", before, with_third(3, has_started, ["cy"])) == not has_started
+  expect is_allowed("bo", waiting, with_third(3, has_started, ["cy", "bo"])) == has_started
+}
+
+test "a guest who leaves doesn't start a game with fewer players than the host asked for" {
+  auto_start = each(some(2), some(3))
+  after = Game { ..started(), is_open: true, auto_start }
+  expect is_allowed("cy", with_third(auto_start, false, ["bo"]), after) == (auto_start == 2)
 }
 
 test "nobody accepts a seat for someone else" {
