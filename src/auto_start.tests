@@ -69,6 +69,25 @@ test "two members take the last seat at once, and the one who is too late can wa
   })
 }
 
+test "a host who turns it off as the last seat is taken is either in time, or is refused" {
+  play(() => {
+    simulate(only: [], () => {
+      (ann, bo) = (joined("ann"), joined("bo"))
+      id = open_table(ann, [])
+      ann.send(Server.hosting.set_auto_start(id, 2))
+      racers = [
+        ann.new_call(Server.hosting.set_auto_start(id, none)),
+        bo.new_call(Server.hosting.sit_down(id)),
+      ]
+
+      replies = tasks.map_index(racers.size, i => racers[i].send())
+      expect names_at(ann, id) == ["ann", "bo"]
+      expect is_table(ann, id) == (replies[0].status() < 300)
+      expect is_table(ann, id) != replies[0].contains("That game has already started.")
+    })
+  })
+}
+
 test "it goes by the seats and the setting as they are now, and only the host changes that" {
   play(() => {
     (ann, bo, cy) = (joined("ann"), joined("bo"), joined("cy"))
