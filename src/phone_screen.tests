@@ -64,6 +64,7 @@ test "the longest names of games and members fit at every stage, for everyone wh
     )
     host.send(Server.hosting.set_open(id, true))
     host.send(Server.hosting.seat(id, :member(guest_id)))
+    host.send(Server.hosting.set_auto_start(id, 4))
     tabs = [host.open_tab("/"), guest.open_tab("/"), joined("cy").open_tab("/")]
     expect_all_to_fit(tabs, id)
     tabs[0].click("Start the game")

@@ -23,6 +23,7 @@ view GameCard(game: GameView) {
     <div class="words">
       <h3>{game.title}</h3>
       <p class="standing">{status.headline(game, @position)}</p>
+      if status.auto_start_note(game) is some(note) { <small class="auto-start">{note}</small> }
       if @series is some(play) {
         <small class="series">"Series · {rounds.title(play, rounds.latest(play))} · Totals:"</small>
       } else if game.format is :series {

@@ -28,6 +28,13 @@ pub fn is_invited(game: GameView) -> Bool {
 
 pub fn waits_for_me(game: GameView) -> Bool { is_my_turn(game) or is_invited(game) }
 
+// None unless it's a table that's set to start by itself.
+pub fn auto_start_note(game: GameView) -> Text? {
+  if game.play is not none { return none }
+  proviso = if game.invited.is_empty() { "" } else { ", once all have accepted" }
+  "Starts by itself at {try game.auto_start} players{proviso}"
+}
+
 // `position` has to be the game's latest.
 pub fn headline(game: GameView, position: Position) -> Text {
   if is_invited(game) { return "Invitation from {game.host_name}" }

@@ -4,3 +4,5 @@
 .seat button { margin-inline-start: auto }
 .openness { display: flex; flex-wrap: wrap; align-items: center; gap: 0.35rem 1rem; margin-block: 0.75rem }
 .openness small { flex-basis: 100% }
+.auto-start { color: var(--foreground); font-weight: 600 }
+fieldset { margin-block-end: 0.75rem }

@@ -9,7 +9,7 @@ import widgets/dialog
 import widgets/toasts
 import ../../share/computers { Computer }
 import ../../share/ownership { max_players }
-import ../../share/play { min_players }
+import ../../share/play { PlayerCount, min_players }
 import ../../src/games { GameView, NamedPlayer }
 import ../../src/hosting
 import ../../src/lobby
@@ -25,10 +25,15 @@ pub view TableView(game: GameView) {
           "Seat two to four players, and drag them into the order of their turns."
         } else if status.is_invited(game) {
           "{game.host_name} has invited you to play. The game can't start until you answer."
-        } else {
+        } else if game.auto_start is none {
           "Waiting for {game.host_name} to start the game."
+        } else {
+          "{game.host_name} is hosting, and needn't be here for the game to start."
         }
       </p>
+      if status.auto_start_note(game) is some(note) {
+        <p class="auto-start" role="status">{note}</p>
+      }
       if game.format is :series {
         <p class="series">
           {format_note(game.format)}
@@ -160,12 +165,38 @@ view HostControls(game: GameView) {
       "At an open table, any member can take a free seat or watch the game."
     </small>
   </div>
+  <AutoStartChoice game={game}/>
   <div class="row">
     <button class="primary" disabled={@players.size < min_players} on.click={await start()}>
       "Start the game"
     </button>
     <button class="ghost end" on.click={await delete()}>"Delete table"</button>
   </div>
+}
+
+const auto_start_choices: List<PlayerCount?> = [none, 2, 3, 4]
+
+// These are buttons, since the arrow keys in a select would start the game on their way past 2.
+view AutoStartChoice(game: GameView) {
+  live pending = Server.hosting.set_auto_start.pending_for(game.id)
+  live chosen = if @pending is some(call) { call.count } else { game.auto_start }
+
+  <fieldset>
+    <legend>"Start by itself"</legend>
+    <div class="segmented">
+      for i, choice in auto_start_choices key i {
+        <button
+          aria-pressed={choice == @chosen}
+          on.click={Server.hosting.set_auto_start(game.id, choice)}
+        >
+          if choice is some(count) { "{count} players" } else { "Off" }
+        </button>
+      }
+    </div>
+    <small class="muted">
+      "The game starts as soon as that many seats are taken and all have accepted, even if you're away. If they already are, it starts at once."
+    </small>
+  </fieldset>
 }
 
 view MemberPicker(game: GameView) {
