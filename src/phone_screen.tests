@@ -9,9 +9,10 @@ import ./helpers {
 }
 import ./hosting
 import ./main { play }
+import ./match_screen { scores }
 import ./people { invited }
 import ./playing
-import ./series_screen { standings }
+import ./series_screen { standings, totals }
 
 with scenarios, test_tabs
 
@@ -123,7 +124,37 @@ fn expect_standings_in_view(tab: BrowserTab) {
   for width in [900, 390, 320] {
     tab.resize(width, 800)
     expect not tab.overflows_horizontally(css(".standings div, .standings th, .standings td"))
+    expect not tab.overflows_horizontally(css(".scores, .scores li, .figure"))
     boxes = tab.bounding_boxes(css(".standings td"))
     expect boxes.size == 24 and boxes.all(box => 0.0 <= box.x and box.x + box.width <= F64(width))
   }
+}
+
+test "four players' scores and totals can be read at the top, with no scrolling" {
+  set_time_limit(2m)
+  title = each(Title("Friday"), longest_title("W"))
+  play(() => {
+    players = ["W", "M", "G", "Q"].map(letter => joined(letter.repeat(30)))
+    id = players[0].send(Server.hosting.create(title, small_board, :series))
+    players[0].send(Server.hosting.set_open(id, true))
+    for guest in players[1..] { guest.send(Server.hosting.sit_down(id)) }
+    start_game(players[0], id)
+    take_turns(players, id, in_order)
+    tab = players[0].open_tab("/games/{id}")
+    for width in [1280, 390, 320] {
+      tab.resize(width, 800)
+      expect scores(tab) == ["0", "0", "0", "0"] and totals(tab) == ["3", "1", "1", "1"]
+      expect fits(tab, width) and not tab.overflows_horizontally(css(".scores li, .figure"))
+
+      // On a phone, the links cover the bottom of the screen.
+      links = tab.bounding_box(css(".shell > header nav"))
+      bottom = if links.y > 400.0 { links.y } else { 800.0 }
+      boxes = tab.bounding_boxes(css(".figure > *"))
+      expect boxes.size == 16
+      for box in boxes {
+        expect 0.0 <= box.x and box.x + box.width <= F64(width)
+        expect 0.0 <= box.y and box.y + box.height <= bottom
+      }
+    }
+  })
 }

@@ -3,7 +3,9 @@ import test_tabs { BrowserTab, css, open_tab }
 import server/scenarios { wait }
 import ./account { joined }
 import ./board_screen { cell, explanation }
-import ./helpers { in_order, last_two_swapped, play_at, started_series, take_turns, three_late }
+import ./helpers {
+  in_order, last_two_swapped, play_at, started_game, started_series, take_turns, three_late,
+}
 import ./main { play }
 import ./match_screen { claim_by_page, comes_to_say, marked_to_move, scores }
 import ./playing
@@ -13,8 +15,14 @@ with scenarios, test_tabs
 // Each row has a player, their score in each round, and their total.
 pub fn standings(tab: BrowserTab) -> List<Text> {
   cells = tab.texts(css(".standings td"))
-  cells.chunks(tab.count(css(".standings th"))).map(row => row.join("|"))
+  rows = cells.chunks(tab.count(css(".standings th")))
+
+  // Wherever a test reads the standings, the top of the page has to agree.
+  expect totals(tab) == rows.map(row => copy row[row.size - 1])
+  rows.map(row => row.join("|"))
 }
+
+pub fn totals(tab: BrowserTab) -> List<Text> { tab.texts(css(".scores .total")) }
 
 fn crowned(tab: BrowserTab) -> List<Text> {
   expect tab.count(css(".scores .crown")) == 0
@@ -232,6 +240,40 @@ test "a watcher has a point explained as it stood at any turn of any round" {
     expect explanation(tab)[1].starts_with("ann and bo hold 1 each.")
     tab.click("Claim 1: bo took 1 + i")
     expect explanation(tab)[1].starts_with("It belongs to bo, who holds 1 of its 2 factors.")
+  })
+}
+
+test "the top of the page has each total so far, also while looking back or trying out a claim" {
+  play(() => {
+    players = [joined("ann"), joined("bo")]
+    id = started_series(players)
+    tab = players[1].open_tab("/games/{id}")
+    take_turns(players, id, in_order + [0, 1])
+    wait(2s)
+    expect scores(tab) == ["1", "1"] and totals(tab) == ["12", "2"]
+    expect tab.texts(css(".scores .seat-0 .figure > *")) == ["This round", "1", "Total", "12"]
+
+    tab.click("Choose 1 + 2i")
+    expect scores(tab)[1].starts_with("1 → ") and totals(tab) == ["12", "2"]
+    tab.click("Round 1")
+    expect scores(tab) == ["11", "1"] and totals(tab) == ["12", "2"]
+    tab.click("Claim 1: ann took 1 + i")
+    expect scores(tab)[1] == "0" and standings(tab) == ["ann|11|1|12", "bo|1|1|2"]
+
+    // The totals follow the game, though the board that's shown doesn't.
+    take_turns(players, id, three_late[2..])
+    wait(2s)
+    expect scores(tab)[1] == "0" and totals(tab) == ["12", "10"]
+  })
+}
+
+test "a single game shows no totals" {
+  play(() => {
+    players = [joined("ann"), joined("bo")]
+    id = started_game(players[0], players[1..])
+    take_turns(players, id, in_order)
+    tab = players[0].open_tab("/games/{id}")
+    expect tab.texts(css(".figure")) == ["11", "1"] and not tab.screen().contains("Total")
   })
 }
 

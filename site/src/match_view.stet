@@ -2,6 +2,7 @@
 import calls { Seen }
 import ../../share/gaussian { Gaussian }
 import ../../share/play { Play }
+import ../../share/standings { Standings }
 import ../../src/games { GameView }
 import ../../src/playing
 import ./board_view { BoardView }
@@ -38,6 +39,9 @@ pub view MatchView(game: GameView, play: Play) {
   live latest = status.position_in(game, play)
   live headline = status.headline(game, @latest)
 
+  // The scoreboard and the table both draw these, so their totals can't differ.
+  live standings = if play.format is :series { Standings(@latest.survey, play) } else { none }
+
   // The winners of a series are crowned in its standings, since they may have lost its last round.
   live has_crowns = play.format is :single and play.is_over() and @replayed is none
 
@@ -54,6 +58,7 @@ pub view MatchView(game: GameView, play: Play) {
         format={play.format}
         position={@position}
         preview={@preview}
+        standings={@standings}
         turn={@turn}
         my_seat={game.my_seat}
         winners={if @has_crowns { play.leaders(@latest.territory) } else { [] }}
@@ -92,7 +97,9 @@ pub view MatchView(game: GameView, play: Play) {
           <button class="small end" on.click={@replayed = none}>"Back to now"</button>
         </div>
       }
-      if play.format is :series { <StandingsTable play={play} position={@latest}/> }
+      if @standings is some(standings) {
+        <StandingsTable play={play} position={@latest} standings={standings}/>
+      }
       <MatchActions game={game} play={play}/>
     </div>
   </main>

@@ -1,20 +1,24 @@
-// Each player's score, and what a claim that's being considered would do to it.
+// Each player's score, and what a claim that's being considered would do to it. In a series,
+// their total is beside it.
 import icons { Icon }
 import ../../share/ownership { Seat }
 import ../../share/play { Format, Play }
+import ../../share/standings { Standings }
 import ./position { Position }
 
-// In a series, `play` is just the round that's shown.
+// In a series, `play` is just the round that's shown, and `standings` are those of the whole series
+// as it is now. A single game has none.
 pub view Scoreboard(
   play: Play,
   format: Format,
   position: Position,
   preview: Position?,
+  standings: Standings?,
   turn: Seat?,
   my_seat: Seat?,
   winners: [Seat],
 ) {
-  <ul class="scores" aria-label="Scores">
+  <ul class="scores" class.with-totals={standings is not none} aria-label="Scores">
     for seat in position.seats() {
       score = position.territory.score(seat)
       <li class="seat-{seat}" class.resigned={not play.is_in(seat)} aria-current={turn == seat}>
@@ -26,12 +30,21 @@ pub view Scoreboard(
           <small>{holdings(play, format, position, seat)}</small>
         </div>
         if winners.has(seat) { <Crown/> }
-        <span class="score number" title="The size of their largest region">
-          "{score}"
-          if preview?.territory.score(seat) is some(later) and later != score {
-            <span class="later">" → {later}"</span>
-          }
-        </span>
+        <div class="figure">
+          if standings is not none { <span class="label">"This round"</span> }
+          <span class="score number" title="The size of their largest region">
+            "{score}"
+            if preview?.territory.score(seat) is some(later) and later != score {
+              <span class="later">" → {later}"</span>
+            }
+          </span>
+        </div>
+        if standings?.total(seat) is some(total) {
+          <div class="figure">
+            <span class="label">"Total"</span>
+            <span class="total number" title="Their total so far in the series">"{total}"</span>
+          </div>
+        }
       </li>
     }
   </ul>

@@ -12,11 +12,10 @@ data Row { seat: Seat, name: Text, total: Int }
 
 Row is fields.Fields
 
-pub view StandingsTable(play: Play, position: Position) {
-  live standings = Standings(position.survey, play)
-  live winners = if play.is_over() { @standings.leaders(play) } else { [] }
+pub view StandingsTable(play: Play, position: Position, standings: Standings) {
+  live winners = if play.is_over() { standings.leaders(play) } else { [] }
   live rows = position.seats()
-    .map(seat => Row { seat, name: position.names[seat], total: @standings.total(seat) })
+    .map(seat => Row { seat, name: position.names[seat], total: standings.total(seat) })
   live columns = columns_for(play)
   live table = data_table.table(@rows, row => "{row.seat}", @columns)
 
@@ -27,7 +26,7 @@ pub view StandingsTable(play: Play, position: Position) {
         if field.to_int() is some(round) {
           if rounds.is_unplayed(play, round) {
             <span class="muted" role="img" aria-label="Not played">"–"</span>
-          } else if @standings.rounds.get(round) is some(territory) {
+          } else if standings.rounds.get(round) is some(territory) {
             "{territory.score(row.seat)}"
           }
         } else if field == "total" {
