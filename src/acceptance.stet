@@ -5,11 +5,12 @@ import calls { Seen }
 import server/backend { Tx, User }
 import ../share/gaussian { Gaussian, are_rotations }
 import ../share/ownership { Seat }
-import ../share/play { Claim }
+import ../share/play { Claim, PlayerCount }
 import ./access { saved_game }
 import ./game { Game, Player }
 import ./hosting
 import ./playing
+import ./privacy { Request }
 import ./state { State }
 
 pub fn a_fair_claim_is_saved(
@@ -140,6 +141,67 @@ pub fn a_host_can_start(
       and after.play is not none
       and after.players == seen.value
   )
+}
+
+pub fn a_host_can_set_auto_start(
+  user: User,
+  edit db: State,
+  edit tx: Tx,
+  id: Text,
+  count: PlayerCount?,
+) -> ProofOnly<Bool> fails nothing {
+  claim result
+
+  spec before = saved_game(db, id)
+  spec is_fair = before is some(game) and game.host_id == user.id and game.play is none
+  hosting.set_auto_start(user, edit db, edit tx, id, count) catch _ {
+    return proof_only(not is_fair)
+  }
+
+  proof_only(
+    is_fair
+      and saved_game(db, id) is some(after)
+      and after.auto_start == count
+      and after.players == before?.players
+  )
+}
+
+// The rules let a host start with any two players, and can't tell which request did it. So this
+// proves that a host who only seats someone, say, is never surprised by a start.
+pub fn a_table_starts_by_itself_only_as_asked(
+  user: User,
+  edit db: State,
+  edit tx: Tx,
+  id: Text,
+  request: Request,
+) -> ProofOnly<Bool> fails nothing {
+  claim result
+
+  // A rematch saves another game, and a start by hand needs no setting.
+  if request is :rematch | :start(_) { return proof_only(true) }
+  spec before = saved_game(db, id)
+  privacy.send(user, edit db, edit tx, id, request) catch _ { return proof_only(true) }
+  spec is_as_asked = starts_as_asked(before, saved_game(db, id), user, request)
+
+  // The proof is too long to find for every kind of request at once.
+  prove if request is :make_claim(_, _, _) | :resign | :drop_idle(_) { is_as_asked }
+  prove if request is :sit_down | :accept | :leave { is_as_asked }
+  prove if request is :seat(_) | :unseat(_) | :reorder(_, _) { is_as_asked }
+  proof_only(is_as_asked)
+}
+
+spec fn starts_as_asked(before: Game?, after: Game?, user: User, request: Request) -> Bool {
+  table = before else return true
+  play = after?.play else return true
+
+  // The host's latest choice may be this very request.
+  asked_for = if request is :set_auto_start(choice) and table.host_id == user.id {
+    choice
+  } else {
+    table.auto_start
+  }
+
+  table.play is not none or (asked_for is some(count) and play.player_count >= count)
 }
 
 spec fn has_accepted(user: User, game: Game) -> Bool {

@@ -81,6 +81,11 @@ pub fn Game.accept(edit self, user_id: Str) {
 
 // The members who have a seat at this table, and have yet to accept it.
 pub fn Game.invited(self) -> List<Player> {
+  claim result.is_empty()
+    == (@has_started() or every player in @players {
+      if player is :member(id) { id == @host_id or @accepted.has(id) }
+    })
+
   if @has_started() { return [] }
   @players.filter(player => player is :member(id) and id != @host_id and not @accepted.has(id))
 }

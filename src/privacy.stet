@@ -58,7 +58,7 @@ fn outcome<E>(call: fn() fails E) -> Outcome<E> {
   :accepted
 }
 
-fn send(user: User, edit db: State, edit tx: Tx, id: Text, request: Request) {
+pub fn send(user: User, edit db: State, edit tx: Tx, id: Text, request: Request) {
   match request {
     :one => _ = games.one(user, db, id)
     :rematch => _ = hosting.rematch(user, edit db, edit tx, id)
