@@ -4,7 +4,7 @@ A territory game on the Gaussian integers, for two to four players. They take tu
 
 Whoever opens has a great advantage, so a game is a series unless its host chooses a single game. A series has a round for each seat, everyone opens once, and the scores are added up.
 
-A host chooses a board, and invites members, seats computer players, or opens the table to anyone. The board follows the game live. It explains any point's ownership, previews a claim before it's made, and can look back at each earlier turn of any round. The page /rules teaches the game, and NOTES.md has the rules in full.
+A host chooses a board, and invites members, seats computer players, or opens the table to anyone. They start the game by hand, or have it start by itself once it has enough players. The board follows the game live. It explains any point's ownership, previews a claim before it's made, and can look back at each earlier turn of any round. The page /rules teaches the game, and NOTES.md has the rules in full.
 
 It's a web page and its server, written in Stet. The tests need Node 22.15 or later, Chromium and Python 3.
 
@@ -24,7 +24,9 @@ The proofs trust the store to save what it's given, and the sign-in to say who i
 Of every change that the server can make (src/rules.stet). These are also checked at each change, but not on what another release saved.
 - Only the player whose turn it is can claim, and only the server claims for a computer. A claim is never taken back.
 - Only the primes of a game's own board can be claimed, each once in a single game or a round, together with its rotations.
-- Only the host seats other people, orders the seats, opens a table, starts a game or deletes it.
+- Only the host seats other people, orders the seats, opens a table or deletes it.
+- Only the host sets a table to start by itself, and only until it starts. A new table or a rematch is set to Off.
+- Only the host starts a game, unless they've set it to start by itself and it has at least as many players as they chose. No change leaves such a table waiting, once all have accepted.
 - No game starts until each member in it, apart from its host, has accepted their seat. Nobody can accept for someone else, and an acceptance is kept for as long as its member has the seat.
 - A member gets no new game while 100 or more that they hosted are counted as having ended in the last 24 hours. The counting is only tested.
 - A game's board and title never change, and nor does the game that it's a rematch of, or whether it's a series. Once it has started, nor do its seats or who may watch it, and it's never deleted.
@@ -37,7 +39,9 @@ Of every change that the server can make (src/rules.stet). These are also checke
 Of a fair request (src/acceptance.stet):
 - A claim of a free prime, made in turn from a screen that's up to date, is accepted, and that prime is the one that's saved. One from a screen that names another round is refused.
 - A player can resign, drop an idle player, take a free seat at an open table, accept a seat, or leave a table. A host can start a game that has two or more players, once all have accepted.
+- A host can change "Start by itself" until the game starts, and what they chose is what's saved.
 - None of those depends on the daily limit.
+- Even the host's own requests about a table, apart from a start by hand, start it only if it's set to start by itself, and with at least that many players.
 
 Of the game's arithmetic (share/). How the page shows these answers is only tested.
 - A board has just the points of its shape. It offers each of its primes once, apart from a wild 1 + i.
@@ -67,9 +71,12 @@ A change that would break one of these saves nothing.
 - That a host finds a member by their name, and that nobody takes a computer's name.
 - The limit of 20 games, that a member under the daily limit gets a new game, and how a rematch or a practice game is set up.
 - That a series counts as one game in the lists and toward both limits. Whole series are also compared with a plain model, in src/series_model.tests.
+- That a table which starts by itself keeps the order of its seats, whoever's change starts it. Drawn changes to a table are compared with a plain model, in src/auto_start_model.tests.
 - The order and the pages of the open games.
 - That a table and a game which were saved before members were asked still work. test/before_invitations/ has that release's data.
 - That games which were saved before there were series go on as single games. test/before_series/ has that release's data.
+- That a table which was saved before one could start by itself waits for its host. test/before_auto_start/ has that release's data.
+- That the totals at the top of the page are the ones in the standings. The page works them out once, and draws both from that.
 - That a visitor is refused, and that no list or other reply gives away a private game, its moves, or an email address.
 - That a computer always finds a move, and how well it plays.
 - Sending a game to the page, and all that the page draws from it: colors, scores, standings, results, earlier rounds, previews, explanations, invitations and lists. The longest names are tried on screens from 320 pixels wide. Each point's written equation is multiplied out, on the largest board.
@@ -77,6 +84,8 @@ A change that would break one of these saves nothing.
 
 ## Limits
 - A resignation makes the rounds of a series unequal. The rounds after it are shared among fewer players, so some who are still in may have opened against more rivals than others did.
+- A table that's set to start by itself waits for every invitation to be answered, even if it has enough players without that member.
+- No mail says that a table has started by itself. So a host or a guest who stays away for three days of their turn can be dropped from a game that they never saw begin.
 - An outage counts toward a turn's three days. After a long one, a player can be dropped who had no chance to move.
 - Letters that only look alike make different names. "Ann" with a Cyrillic А can pass for Ann, so a host may seat the wrong person.
 
@@ -94,7 +103,7 @@ The page uses Stet's look, data_table, sortable, combobox, dialog, tabs, toasts,
 ## Putting it online
 Stet's pages are experimental, and `stet doc KNOWN.pages` lists their known bugs.
 
-Take a backup before you upgrade from a release that had no series, since it may not start on data that this one has saved.
+Take a backup before you upgrade from a release that had no "Start by itself", since it may not start on data that this one has saved.
 
 For a hosting service, run `stet release --verify --target x86_64-linux-gnu` and then `stet deploy docker`, which adds a Dockerfile and out/backup. Ship everything in out/, and give it these settings. `stet doc DEPLOY BACKUPS` has the rest.
 - HOST=0.0.0.0 serves other machines, and PORT is 8080 by default. HOSTS lists the names that people call it by, separated by commas, such as notes.example.com or a router's nas.lan or nas.fritz.box. The server refuses any other, apart from an address or a local name such as localhost.
