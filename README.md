@@ -21,29 +21,28 @@ The largest series takes a minute and a half, so it isn't among the tests. To pl
 ## What's proved
 The proofs trust the store to save what it's given, and the sign-in to say who is asking. They don't rule out a request that panics, which saves nothing, or one that never ends.
 
-Of every change that the server can make (src/rules.stet). These are also checked at each change, but not on what another release saved.
+Of every change that the server can make (src/rules.stet). These say nothing about what another release saved.
 - Only the player whose turn it is can claim, and only the server claims for a computer. A claim is never taken back.
 - Only the primes of a game's own board can be claimed, each once in a single game or a round, together with its rotations.
-- Only the host seats other people, orders the seats, opens a table or deletes it.
+- Only the host seats other people, orders the seats, opens a table to everyone or deletes it.
 - Only the host sets a table to start by itself, and only until it starts. A new table or a rematch is set to Off.
-- Only the host starts a game, unless they've set it to start by itself and it has at least as many players as they chose. No change leaves such a table waiting, once all have accepted.
+- A game starts only when its host starts it, or by itself with at least as many players as the host chose. A table that's set to start by itself does so as soon as it has that many and all have accepted.
 - No game starts until each member in it, apart from its host, has accepted their seat. Nobody can accept for someone else, and an acceptance is kept for as long as its member has the seat.
-- A member gets no new game while 100 or more that they hosted are counted as having ended in the last 24 hours. The counting is only tested.
-- A game's board and title never change, and nor does the game that it's a rematch of, or whether it's a series. Once it has started, nor do its seats or who may watch it, and it's never deleted.
+- A member can't set up a game if 100 or more that they hosted ended in the last 24 hours. Counting those is only tested.
+- A game's board and title never change, and nor does the game that it's a rematch of, or whether it's a series.
+- Once a game has started, its seats and who may watch it never change, and it's never deleted.
 - Nobody is made to resign until their turn has lasted three days by the server's clock, and then only by the host or a player who's still in. Nothing restarts or shortens a turn's time, and a round's opener has three days afresh.
-- A round of a series begins just when the one before it ends, with every prime free. One is passed over only if its opener has resigned.
-- Each round is opened by its own seat. So nobody opens two, and if a series ends with two or more players still in, each has opened one.
+- A round of a series begins just when the one before it ends, with every prime free. A round is skipped only if its opener has resigned.
+- The first seat opens round 1, the second round 2, and so on. So nobody opens two, and if a series ends with two or more players still in, each has opened one.
 - A finished game never changes, and nor do the claims of a round that has ended.
 - Only staff can set someone else's name.
 
-Of a fair request (src/acceptance.stet):
-- A claim of a free prime, made in turn from a screen that's up to date, is accepted, and that prime is the one that's saved. One from a screen that names another round is refused.
+Of the requests that the server has to accept (src/acceptance.stet). The limits on hosting never hold these up.
+- A claim of a free prime, made in turn from a screen that's up to date, is accepted, and that prime is the one that's saved. A claim from a screen that's a round behind is refused.
 - A player can resign, drop an idle player, take a free seat at an open table, accept a seat, or leave a table. A host can start a game that has two or more players, once all have accepted.
 - A host can change "Start by itself" until the game starts, and what they chose is what's saved.
-- None of those depends on the daily limit.
-- Even the host's own requests about a table, apart from a start by hand, start it only if it's set to start by itself, and with at least that many players.
 
-Of the game's arithmetic (share/). How the page shows these answers is only tested.
+Of the game's arithmetic (share/). The page works out the colors, scores and winners with this code. That it does so for the right board and round, and shows the answers correctly, is only tested.
 - A board has just the points of its shape. It offers each of its primes once, apart from a wild 1 + i.
 - Every point but 0 has a list of factors, which are prime and multiply back to it, allowing for rotation. That same list decides its owner.
 - A point belongs to the one player who has claimed more of its factors than any other has, counting repeats, and otherwise to nobody.
@@ -51,10 +50,11 @@ Of the game's arithmetic (share/). How the page shows these answers is only test
 - Turns go round the seats from the opener, skipping only those who have resigned. Nobody moves twice in a row within a round.
 - A single game ends when every prime is claimed, and a series when no round is left. Either also ends when fewer than two players are still in, and in no other way.
 - A single game's winners are the players with the best score, among those who haven't resigned.
-- A player's total in a series is the sum of their scores in its rounds, each worked out from that round's claims. Of those who haven't resigned, the best total wins, and then the most points owned. Players who are level on both share the win.
+- A player's total in a series is the sum of their scores in its rounds. Picking out each round's claims to score is only tested.
+- A series is won by the best total among those who haven't resigned, and then by the most points owned. Players who are level on both share the win.
 
 Of who sees a game:
-- A game is opened for a member only if they host it, play in it, or it's open. The server also reads games to keep its lists and to move for computers. That those give nothing away is only tested.
+- A member can read a private game only if they host it or have a seat at it, even one that they haven't accepted. The server also reads games to keep its lists and to move for computers. That those give nothing away is only tested.
 - A stranger who asks for a private game, or tries to change it, gets the refusal that they'd get if it weren't there (src/privacy.stet). For the search for members to seat, that's only tested. Nothing is proved about how long a refusal takes.
 
 ## What's checked at run time
@@ -62,7 +62,7 @@ A change that would break one of these saves nothing.
 - A game has at most four players, and at least two once it has started. Nobody has two seats.
 - A series has no more rounds than seats.
 - An acceptance ends when its member leaves or is unseated.
-- Nobody takes a name that differs from another member's only in case, extra spaces or invisible characters.
+- Nobody takes a name that differs from another member's only in case, extra spaces or invisible characters. Recognizing those is only tested, and REVIEWS.md has some that get through.
 - A game has at most one rematch.
 
 ## What's only tested
