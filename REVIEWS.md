@@ -1,5 +1,35 @@
 # Reviews
 
+## 2027-01-09, of 225f90a
+A second review, which looked where the one below didn't. One new bug, and it isn't in the play or the scoring. No code has changed since the review below, so its two bugs stand.
+
+### Bugs
+**1. Invisible direction marks let a stranger copy a Hebrew name, or a name with a number in it, and be seated in that member's place.** The harm is that of bug 1 below. But these characters are already ignored when names are compared, so check this input apart from that one.
+- Input: `Bo 21` and `שרה` are members. Strangers join as `Bo \u{200f}1\u{200f}2` and as `\u{5d4}\u{200e}\u{5e8}\u{200e}\u{5e9}`. Each has the member's digits or letters backwards, with marks that have them drawn in the member's order. At a private table, Ann types "Bo" in "Seat a member" and presses Enter, and then does so with "ש".
+- Right: both names are refused, as `Bo \u{202e}12` is. NOTES.md says that nobody can take a name that reads like another's. Its exception is for letters that look alike, and these are the very same letters.
+- Seen: both join. In Chromium, Ann is offered two rows that read "Bo 21". Each Enter seats the stranger, who can then read the private table, while the real member is refused it. With all four at one table, its seats read "Bo 21", "Bo 21", "שרה" and "שרה".
+
+### For the owner to decide
+Each of these was tried, and none breaks a written rule.
+- **Disabling a member leaves their tables on everyone's first screen.** Bo opened 20 tables titled "SPAM", and was disabled. They still filled the first page of open games, and an admin was refused their deletion. Ann could take a seat, and was told "Waiting for Bo to start the game." Should a disabled host's tables be hidden?
+- **A second tap on "Accept the seat" gives the seat up.** "Leave the table" takes that button's place, and asks nothing. On a phone, a second tap after 0.4 seconds was ignored, but one after 0.7 left the table. At a private table, only the host can undo that.
+- **A tab that's open during an upgrade stays on the old page, with no notice.** Bo's tab from the last release still said "Waiting for Ann to start the game." after she had set it to 2 players. He took a seat, and the game began.
+- **A name can end in "(you)".** With a rival named `Ann (you)`, both rows of Ann's scores read "Ann (you)".
+- **In forced colors, as in Windows' high contrast, a claimed prime looks like a free one.** Ties and largest regions aren't marked either. This was in Chromium's emulation. In any colors, a claimed prime lacks the seat's mark that other owned points have.
+- **Right-to-left names jumble "How round 1 ended".** Two such names in a row swap places, and their scores move to the other side of them. The scores at the top are right.
+- **"Older games" goes to the top of the first screen,** which looks unchanged. With twelve open games, the older ones were 1,500 pixels down.
+
+### What was tried, and held
+- Accounts, in Chromium: joining with a taken or invited address, inviting again, and changing a password. Also being disabled during a private game, signing in there as the same member or another, and Back or a second tab after signing out.
+- Adding a second admin by ADMIN_EMAIL, and giving it a member's address, which grants nothing.
+- A mail relay that was down across a crash, and that then refused, deferred or stalled on some addresses. The other codes arrived within three seconds.
+- An upgrade from a8cfa7b to a real release, with a series half played, a rematch, an open table and computers in mid-game. Nothing was lost. Going back was refused with the reason, and so was a log that was cut short, changed or missing, and a second server on the same data.
+- On the page: a 75-second outage with changes unsaved, a frozen tab, eleven tabs at once, and a clock four days fast. Also double clicks at a table, dragging a seat as someone comes or goes, claiming by keyboard, and jumping between two games while looking back or being asked to confirm a resignation.
+- The four examples on /rules, dark mode, and a phone on its side.
+- 5,000 members. A search took at most 12 ms, and the staff's list loaded in under two seconds.
+
+Not tried: `stet deploy docker`, out/backup, and the verifying in `stet release --verify`. They need extra tools that weren't installed.
+
 ## 2027-01-09, of afb378f
 Two bugs, and neither is in the play or the scoring.
 
