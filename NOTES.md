@@ -1,7 +1,7 @@
 # Notes
 
 ## Open questions
-- Should a table that's set to start by itself wait for an invitation to be answered? The ticket starts it as soon as enough seats are taken, but no game may start with a member who hasn't accepted. For now it waits, even if there are enough players without that member. So one unanswered invitation holds it up until the host comes back. The other choice is to start without them, which would take away a seat that the host gave.
+There are none.
 
 ## Rules that always hold
 Who may see and do what:
@@ -47,6 +47,7 @@ A series:
 - A host who searches for a member is offered eight at most, and first the one whose whole name they typed.
 - A member who is seated by someone else, by hand or at a rematch, accepts the seat or declines it by leaving. A start is refused until all have accepted, and the refusal names those who haven't.
 - "Start by itself" is Off, or 2, 3 or 4 players. The game starts as soon as at least that many seats are taken and all have accepted, with the seats in the order that they have then. The first turn's three days begin then.
+- It waits for every invitation to be answered, even if there are enough players without that member, since the host gave that seat.
 - So choosing a number that the table already has can start it, and so can accepting the last invitation, declining it, or unseating that member.
 - Computers count toward that number, and the host only if they have a seat. The host needn't be signed in, and the setting outlasts their being disabled. They can still start by hand, whatever it is.
 - A table and its card tell everyone who may see them that it starts by itself, and whether that also waits for an acceptance. It's Off for every table that was saved before there was such a setting.
