@@ -17,6 +17,16 @@ pub fn joined(name: Str) -> TestClient {
   as_user(name).with_login(post_join(name, mailed_code(name, since)))
 }
 
+// For a name that can't be part of an address, so theirs begins with `login`. This fails as the
+// form would.
+pub fn joined_as(name: Str, login: Str) -> TestClient {
+  (typed, since) = (UserName.of(name) else panic("that's short enough"), checkpoint())
+  email = "{login}@example.com"
+  anonymous().send(Server.account.join(typed, email, "a-password", none))
+  anonymous().send(Server.account.join(typed, email, "a-password", mailed_code(login, since)))
+  signed_in(login)
+}
+
 fn post_join(name: Str, code: Text?) -> Reply {
   anonymous().post_call(Server.account.join(name, "{name}@example.com", "a-password", code))
 }

@@ -1,0 +1,46 @@
+// Names that pass for someone else's, from joining to a host's search.
+import test_tabs { css }
+import server/scenarios
+import ./account { UserName, joined, joined_as, signed_in }
+import ./helpers { shown, small_board }
+import ./hosting
+import ./main { play }
+import ./people
+
+with scenarios, test_tabs
+
+const offered = "[role=option]"
+
+// Neither by joining nor by invitation, and the reason is shown at the name's field.
+fn expect_all_refused(names: [Str]) {
+  admin = signed_in("admin")
+  for i, name in names {
+    expect joined_as(name, "stranger{i}") fails e and e.field == "name" and e.kind is :invalid
+    typed = UserName.of(name) else panic("that's short enough")
+    inviting = Server.people.invite(typed, "guest{i}@example.com", :member)
+    expect admin.send(inviting) fails e and e.field == "name" and e.kind is :invalid
+  }
+}
+
+test "nobody copies a name with a blank or an unusual space, so Enter seats the real Ann Lee" {
+  play(() => {
+    (host, ann) = (joined("host"), joined_as("Ann Lee", "ann"))
+    expect_all_refused([
+      "Ann L\u{200a}ee",
+      "An\u{2009}n Lee",
+      "A\u{202f}nn Lee",
+      "Ann Lee\u{2800}",
+      "Ann Lee\u{fffc}",
+      "You\u{2800}",
+      "Gauss\u{2800}",
+      "\u{2800}",
+    ])
+
+    id = host.send(Server.hosting.create("Private", small_board, :single))
+    tab = host.open_tab("/games/{id}")
+    tab.type("Seat a member", "Ann")
+    expect tab.texts(css(offered)) == ["Ann Lee"]
+    tab.press("enter")
+    expect shown(ann, id).my_seat == 1
+  })
+}
