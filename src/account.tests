@@ -128,10 +128,11 @@ test "nobody is called You, since the players that they beat would read 'You won
   })
 }
 
-// Whether someone new may have this name, when another member has `taken`.
-fn may_be_called(name: Str, taken: UserName) -> Bool {
+// Whether someone new may have this name, when another member has `taken`. That may be from an
+// earlier release, so it needn't be one that's allowed today.
+pub fn may_be_called(name: Str, taken: Str) -> Bool {
   var db = State {}
-  set_name(edit db, "first", taken)
+  db.names.put("first", UserName.of(taken) else panic("that's short enough"))
   set_name(edit db, "second", UserName.of(name) else return false) catch _ { return false }
   true
 }
