@@ -6,7 +6,8 @@ There are none.
 ## Rules that always hold
 Who may see and do what:
 - A visitor sees the rules of the game, and nothing else.
-- A member sees other members' names, and nobody can take one that reads like another's. Case, extra spaces and invisible characters make no difference to that, but letters that only look alike make different names. Only staff see email addresses.
+- A member sees other members' names, and only staff see email addresses.
+- Nobody can take a name that reads like another member's, or like a reserved one. Case, extra or unusual spaces and blank characters make no difference to that, but letters that only look alike make different names.
 - A private game is seen only by its host and its players. Any member can watch an open one.
 - Only the host seats other people, orders the seats, opens the table, starts the game or deletes it. A member can take a free seat at an open table, and can leave any table before it starts.
 - Only the host sets "Start by itself", and only until the game starts. It's Off for a new table and a rematch.
@@ -44,7 +45,9 @@ A series:
 
 ## Other rules that a player would notice
 - A name has at most 30 characters, and a game's name 60. Nobody can take a computer's name, "You" or "A former member".
-- A host who searches for a member is offered eight at most, and first the one whose whole name they typed.
+- If either of two names has a hidden character, which is a blank or any space but the ordinary one, they count as the same wherever their spaces are. A name may have one unusual space for each gap between its words, and no more.
+- A member keeps a name that an earlier release allowed, and nobody can take one that reads like it.
+- A host who searches for a member is offered eight at most, and first the one whose whole name they typed. Names with hidden characters come after the others.
 - A member who is seated by someone else, by hand or at a rematch, accepts the seat or declines it by leaving. A start is refused until all have accepted, and the refusal names those who haven't.
 - "Start by itself" is Off, or 2, 3 or 4 players. The game starts as soon as at least that many seats are taken and all have accepted, with the seats in the order that they have then. The first turn's three days begin then.
 - It waits for every invitation to be answered, even if there are enough players without that member, since the host gave that seat.

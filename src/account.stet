@@ -13,11 +13,13 @@ pub type UserName = state.UserName
 pub fn name_of(db: State, user_id: Str) -> Text { db.names.get(user_id) else "" }
 
 pub fn is_name_free(db: State, name: Str, user_id: Str) -> Bool {
-  holders = db.names.all_with_key(it => it.as_read, naming.as_read(name)).keys()
-  holders.all(id => id == user_id) and not naming.is_reserved(name)
+  state.namesakes(db.names, name).all(((id, _)) => id == user_id) and not naming.is_reserved(name)
 }
 
 pub fn set_name(edit db: State, user_id: Str, name: UserName) {
+  // Someone who is invited again keeps their name, even if an earlier release let another copy it.
+  if db.names.get(user_id) == name { return }
+
   legible_name = if naming.is_legible(name) { some(name) } else { none }
   _ = error.check_field("name", legible_name, "Type the name again, without hidden characters.")
   free_name = if is_name_free(db, name, user_id) { some(name) } else { none }

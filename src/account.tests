@@ -137,6 +137,14 @@ pub fn may_be_called(name: Str, taken: Str) -> Bool {
   true
 }
 
+test "someone who is invited again keeps their name, though an earlier release saved a copy of it" {
+  var db = State {}
+  db.names.put("ann", "Ann Lee")
+  db.names.put("stranger", "Ann L\u{200a}ee")
+  set_name(edit db, "ann", "Ann Lee")
+  expect name_of(db, "ann") == "Ann Lee"
+}
+
 const spaces: [Str] = [" ", "  ", "\t", "\n", "\u{a0}", "\u{2009}", "\u{3000}"]
 
 const unseen: [Str] = [
@@ -189,6 +197,7 @@ test "a name that reads differently is accepted, in any script" {
     "Zoë deWit",
     "Zoë de Wit 2",
     "李安",
+    "山田\u{3000}太郎",
     "علی\u{200c}رضا",
     "👩\u{200d}🔬",
   ] {

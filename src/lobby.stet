@@ -66,12 +66,13 @@ export query find_members(user: User, request: Request, id: Text, text: Text) ->
 }
 
 // Ids and names, in the order of the names. But whoever has just that name is first, since Enter
-// seats the first, and only a few are shown.
+// seats the first, and only a few are shown. Names with hidden characters come after the rest,
+// since an earlier release let those copy others.
 fn named_like(db: State, search: Search) -> List<(Text, UserName)> {
   typed = naming.as_read(search)
   folded = text_search.fold(typed)
   everyone = db.names.all_by(it => it.as_read).to_list()
   everyone
     .filter(((_, name)) => text_search.fold(naming.as_read(name)).contains(folded))
-    .sorted_by(((_, name)) => naming.as_read(name) != typed)
+    .sorted_by(((_, name)) => (naming.as_read(name) != typed, naming.has_hidden_characters(name)))
 }

@@ -88,6 +88,14 @@ test "any member is the first to be offered for their own name, whoever else has
   })
 }
 
+test "a member is offered before the copies of their name that an earlier release saved" {
+  var db = State {}
+  db.names.put("1", "Ann L\u{200a}ee")
+  db.names.put("2", "Ann Lee\u{2800}")
+  db.names.put("3", "Ann Lee")
+  expect named_like(db, each("Ann", "ann lee"))[0].0 == "3"
+}
+
 // privacy.stet proves this of the other calls that take a game's id.
 test "a stranger who searches at a private table is answered as if it weren't there" {
   play(() => {

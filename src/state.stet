@@ -15,18 +15,29 @@ pub type UserName = Text
 
 pub type State {
   // By user id. Show these to others, and not email addresses.
-  pub names: store.Table<Text, UserName, store.InMemory, NameIndexes> = store.Table(),
+  pub names: Names = store.Table(),
 
   // By id. A row's owner is its host, and access.stet says who else may look inside it.
   pub games: Games = store.Table(),
 }
 
-pub data NameIndexes { as_read: store.Index<Text> }
+pub type Names = store.Table<Text, UserName, store.InMemory, NameIndexes>
+
+pub data NameIndexes { as_read: store.Index<Text>, letters: store.Index<Text> }
 
 // A rule keeps new names apart. With `add_unique`, the server wouldn't start on any saved ones that
 // read alike.
 pub NameIndexes is store.Indexes<Text, UserName> {
-  fn add_keys(edit self, _id: Text, name: UserName) { @as_read.add(naming.as_read(name)) }
+  fn add_keys(edit self, _id: Text, name: UserName) {
+    @as_read.add(naming.as_read(name))
+    @letters.add(naming.letters(name))
+  }
+}
+
+// The ids and names of the members who could be mistaken for someone of this name.
+pub fn namesakes(names: Names, name: Str) -> List<(Text, UserName)> {
+  same_letters = names.all_with_key(it => it.letters, naming.letters(name)).to_list()
+  same_letters.filter(((_, other)) => naming.read_alike(name, other))
 }
 
 pub type Games = store.Table<Text, Private<Game>, store.InMemory, GameIndexes>
@@ -109,8 +120,7 @@ pub State is saved_state.Stored {
     is_distinct = names.all_new_values(
       before.names,
       name => name,
-      name => naming.is_legible(name)
-        and names.count_by(it => it.as_read, naming.as_read(name)) == 1,
+      name => naming.is_legible(name) and namesakes(names, name).size == 1,
     )
     tx.guard_rule("a new name can be read, and doesn't read like another", is_distinct)
 

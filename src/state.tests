@@ -59,7 +59,7 @@ test "a new name doesn't read like another, though two that were saved earlier m
   var named = State {}
   named.names.put("ann", "Ann Lee")
   var alike = copy named
-  alike.names.put("bo", each("Ann Lee", "ann  lee", "\u{202e}eeL nnA"))
+  alike.names.put("bo", each("Ann Lee", "ann  lee", "Ann L\u{200a}ee", "\u{202e}eeL nnA"))
   expect not passes("bo", named, alike)
 
   var later = copy alike
