@@ -44,3 +44,44 @@ test "nobody copies a name with a blank or an unusual space, so Enter seats the 
     expect shown(ann, id).my_seat == 1
   })
 }
+
+const sarah = "\u{5e9}\u{5e8}\u{5d4}"
+
+fn join_all(names: [Str], login: Str) {
+  for i, name in names { _ = joined_as(name, "{login}{i}") }
+}
+
+test "nobody copies a name by writing it in another order" {
+  play(() => {
+    join_all(["Bo 21", sarah, "{sarah} 21"], "member")
+    expect_all_refused([
+      "Bo \u{200f}1\u{200f}2",
+      "\u{5d4}\u{200e}\u{5e8}\u{200e}\u{5e9}",
+      "21 {sarah}",
+    ])
+  })
+}
+
+test "ordinary names in any alphabet can still join, and each is offered first for itself" {
+  play(() => {
+    join_all(["Ann Lee", "Bo 21", sarah, "{sarah} 21"], "member")
+    names: [Str] = [
+      "Bo 12",
+      "Ann Leeds",
+      "Young",
+      "Zoë O'Neil-Roy",
+      "\u{5d3}\u{5d5}\u{5d3}",
+      "李明",
+      "\u{639}\u{644}\u{6cc}\u{200c}\u{631}\u{636}\u{627}",
+    ]
+    join_all(names, "newcomer")
+
+    host = joined("host")
+    id = host.send(Server.hosting.create("Private", small_board, :single))
+    tab = host.open_tab("/games/{id}")
+    for name in names {
+      tab.type("Seat a member", name)
+      expect tab.texts(css(offered)).first() == name
+    }
+  })
+}
