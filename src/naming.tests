@@ -52,3 +52,108 @@ test "no run of blanks pushes the part of a name that differs out of sight" {
     expect has_no_width or not may_be_called("Ann Lee{padding}.", taken: "Ann Lee")
   }
 }
+
+// A model of Unicode's bidirectional algorithm on a left-to-right page, for just these characters.
+type Direction = left | right | digit | arabic_digit | neutral
+
+table direction(c: Char) -> Direction {
+  'a' or '\u{200e}' or '\u{1160}'      => :left
+  '\u{5d0}' or '\u{5d1}' or '\u{200f}' => :right
+  '1' or '2'                           => :digit
+  '\u{661}' or '\u{662}'               => :arabic_digit
+  else                                 => :neutral
+}
+
+// 0 runs to the right, 1 to the left, and 2 is a number within that.
+fn levels(name: [Char]) -> List<Int> {
+  var known = List<Int?>(), is_after_right = false
+  for c in name {
+    if direction(c) is :left | :right { is_after_right = direction(c) is :right }
+    known.push(match direction(c) {
+      :left => 0
+      :right => 1
+      :digit => if is_after_right { 2 } else { 0 }
+      :arabic_digit => 2
+      :neutral => none
+    })
+  }
+
+  List.filled_by(name.size, at => {
+    before = known[..at].filter_map(level => level).last() else 0
+    after = known[at..].filter_map(level => level).first() else 0
+    known[at] else min(1, min(before, after))
+  })
+}
+
+// What's seen, from left to right.
+fn drawn(name: [Char]) -> Text {
+  var cells = List<(Int, Char)>()
+  for at, level in levels(name) { cells.push((level, name[at])) }
+  for least in [2, 1] {
+    var start = 0
+    for at in 0..=cells.size {
+      if at < cells.size and cells[at].0 >= least { continue }
+      cells[start..at].reverse()
+      start = at + 1
+    }
+  }
+
+  var seen = ""
+  for (level, c) in cells {
+    match c {
+      '\u{200e}' | '\u{200f}' | '\u{1160}' => {}
+      '<' | '>' if level == 1 => seen.add(if c == '<' { ">" } else { "<" })
+      else => seen.push_char(c)
+    }
+  }
+
+  unicode.words(seen).join(" ")
+}
+
+expect drawn("a \u{200f}1\u{200f}2".chars.list()) == "a 21"
+expect drawn("\u{5d0}\u{5d1} 21".chars.list()) == "21 \u{5d1}\u{5d0}"
+
+fn all_names(alphabet: Str, length: Int) -> List<Text> {
+  if length == 0 { return [""] }
+  shorter = all_names(alphabet, length - 1)
+  [Text("")] + alphabet.chars.list().flat_map(c => shorter.map(rest => "{c}{rest}"))
+}
+
+test "no two members have names that are drawn alike, in whatever order they're typed" {
+  alphabet = each(
+    "a12 \u{200f}",
+    "\u{5d0}\u{5d1} \u{200e}\u{1160}",
+    "a\u{5d0}\u{5d1}12 !",
+    "a\u{661}\u{662} !",
+    "1\u{5d0}<>\u{200f}",
+  )
+
+  var by_drawing = Map<Text, List<Text>>()
+  for name in all_names(alphabet, 4) {
+    if not name.is_blank() {
+      by_drawing.get_or_insert(drawn(name.chars.list()), []).push(name)
+    }
+  }
+
+  for _, alike in by_drawing {
+    for taken in alike {
+      expect alike.filter(name => may_be_called(name, taken)) == []
+    }
+  }
+}
+
+test "the same letters in another order are another name, if it's written in one direction" {
+  (one, other) = each(
+    ("Leanne", "Ann Lee"),
+    ("Leanne", "Ann\u{a0}Lee"),
+    ("Bo 12", "Bo 21"),
+    ("\u{639}\u{627}\u{645}\u{631}", "\u{639}\u{645}\u{627}\u{631}"),  // Amer and Ammar
+    ("\u{5d3}\u{5df} \u{5d8}\u{5b7}\u{5dc}", "\u{5d8}\u{5b7}\u{5dc} \u{5d3}\u{5df}"),  // Dan Tal
+    // Alireza, and Reza Ali
+    (
+      "\u{639}\u{644}\u{6cc}\u{200c}\u{631}\u{636}\u{627}",
+      "\u{631}\u{636}\u{627} \u{639}\u{644}\u{6cc}",
+    ),
+  )
+  expect may_be_called(one, taken: other) and may_be_called(other, taken: one)
+}
