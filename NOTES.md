@@ -7,7 +7,7 @@ There are none.
 Who may see and do what:
 - A visitor sees the rules of the game, and nothing else.
 - A member sees other members' names, and only staff see email addresses.
-- Nobody can take a name that reads like another member's, or like a reserved one. Case, extra or unusual spaces and blank characters make no difference to that, but letters that only look alike make different names.
+- Nobody can take a name that reads like another member's, or like a reserved one. Case, extra or unusual spaces, blank characters and another order of typing what's drawn the same make no difference to that, but letters that only look alike make different names.
 - A private game is seen only by its host and its players. Any member can watch an open one.
 - Only the host seats other people, orders the seats, opens the table, starts the game or deletes it. A member can take a free seat at an open table, and can leave any table before it starts.
 - Only the host sets "Start by itself", and only until the game starts. It's Off for a new table and a rematch.
@@ -46,6 +46,7 @@ A series:
 ## Other rules that a player would notice
 - A name has at most 30 characters, and a game's name 60. Nobody can take a computer's name, "You" or "A former member".
 - If either of two names has a hidden character, which is a blank or any space but the ordinary one, they count as the same wherever their spaces are. A name may have one unusual space for each gap between its words, and no more.
+- A name can't have a direction mark. One that mixes a right-to-left script with digits, signs or another script counts as the same as any name with its letters and digits, in whatever order.
 - A member keeps a name that an earlier release allowed, and nobody can take one that reads like it.
 - A host who searches for a member is offered eight at most, and first the one whose whole name they typed. Names with hidden characters come after the others.
 - A member who is seated by someone else, by hand or at a rematch, accepts the seat or declines it by leaving. A start is refused until all have accepted, and the refusal names those who haven't.

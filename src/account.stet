@@ -23,7 +23,15 @@ pub fn set_name(edit db: State, user_id: Str, name: UserName) {
   legible_name = if naming.is_legible(name) { some(name) } else { none }
   _ = error.check_field("name", legible_name, "Type the name again, without hidden characters.")
   free_name = if is_name_free(db, name, user_id) { some(name) } else { none }
-  db.names.put(user_id, error.check_field("name", free_name, "Someone already has that name."))
+  is_same =
+    db.names.count_by(it => it.as_read, naming.as_read(name)) > 0 or naming.is_reserved(name)
+  reason: Literal = if is_same {
+    "Someone already has that name."
+  } else {
+    "That's too like another member's name."
+  }
+
+  db.names.put(user_id, error.check_field("name", free_name, reason))
 }
 
 export query my_name(user: User, db: State) -> Text { name_of(db, user.id) }

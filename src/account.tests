@@ -145,6 +145,13 @@ test "someone who is invited again keeps their name, though an earlier release s
   expect name_of(db, "ann") == "Ann Lee"
 }
 
+test "someone whose name could only be mistaken for another's isn't told that it's the same" {
+  var db = State {}
+  set_name(edit db, "first", "\u{5e9}\u{5e8}\u{5d4} 21")
+  expect set_name(edit db, "second", "21 \u{5e9}\u{5e8}\u{5d4}") fails e
+    and "{e}".contains("That's too like another member's name.")
+}
+
 const spaces: [Str] = [" ", "  ", "\t", "\n", "\u{a0}", "\u{2009}", "\u{3000}"]
 
 const unseen: [Str] = [

@@ -16,6 +16,31 @@ fn is_hidden(c: Char) -> Bool {
 
 pub fn has_hidden_characters(name: Str) -> Bool { name.chars.any(is_hidden) }
 
+// These set the direction of the text around them.
+table is_direction_code(c: Char) -> Bool {
+  '\u{61c}' or '\u{200e}' or '\u{200f}' => true
+  '\u{202a}'..='\u{202e}' or '\u{2066}'..='\u{2069}' => true
+  else                                  => false
+}
+
+// The blocks that Unicode keeps for right-to-left scripts, along with their digits and signs.
+table is_right_to_left(c: Char) -> Bool {
+  '\u{590}'..='\u{8ff}' or '\u{fb1d}'..='\u{fdff}' or '\u{fe70}'..='\u{fefc}' => true
+  '\u{10800}'..='\u{10fff}' or '\u{1e800}'..='\u{1efff}' => true
+  else => false
+}
+
+// Whether it's sure to be drawn straight through, from one side to the other. Beside right-to-left
+// letters, a number or a sign can be drawn in the same place from either end of a name.
+fn has_one_direction(name: Str) -> Bool {
+  if not name.chars.any(c => is_right_to_left(c) or is_direction_code(c)) { return true }
+  name.chars.all(c => {
+    is_in_word = unicode.is_letter(c) or unicode.mark_category(c) is not none
+    is_space_or_joiner = c is ' ' | '\u{200c}' | '\u{200d}'
+    (is_right_to_left(c) and is_in_word) or is_space_or_joiner
+  })
+}
+
 // What's left of a name without its case, its invisible characters and its extra spaces. Letters
 // of different alphabets still differ, even if they look alike.
 pub fn as_read(name: Str) -> Text {
@@ -27,16 +52,28 @@ pub fn as_read(name: Str) -> Text {
   unicode.name_key(unicode.words(unicode.nfkc(visible)).join(" "))
 }
 
-// Any two names that read alike have the same letters.
-pub fn letters(name: Str) -> Text { unicode.nfd(as_read(name).replace(" ", "")) }
+fn unspaced(name: Str) -> Text { unicode.nfd(as_read(name).replace(" ", "")) }
+
+// Its letters and digits, sorted, which any two names that read alike have in common. Signs are
+// left out, since some are mirrored in right-to-left text.
+pub fn letters(name: Str) -> Text {
+  var sorted = ""
+  for c in unspaced(name).chars.list().sorted() {
+    if unicode.is_letter(c) or unicode.is_digit(c) { sorted.push_char(c) }
+  }
+
+  sorted
+}
 
 // Where it's unsure how either name is drawn, this ignores what could differ.
 pub fn read_alike(one: Str, other: Str) -> Bool {
-  if has_hidden_characters(one) or has_hidden_characters(other) {
-    return letters(one) == letters(other)
+  if not has_one_direction(one) or not has_one_direction(other) {
+    letters(one) == letters(other)
+  } else if has_hidden_characters(one) or has_hidden_characters(other) {
+    unspaced(one) == unspaced(other)
+  } else {
+    as_read(one) == as_read(other)
   }
-
-  as_read(one) == as_read(other)
 }
 
 // Whether it has something to see, and no code that would have its letters drawn in another order.
@@ -45,7 +82,7 @@ pub fn read_alike(one: Str, other: Str) -> Bool {
 pub fn is_legible(name: Str) -> Bool {
   var blanks = 0
   for c in name.chars {
-    if c is '\u{202a}'..='\u{202e}' | '\u{2066}'..='\u{2069}' { return false }
+    if is_direction_code(c) { return false }
     if is_hidden(c) and unicode.category(c) is not :format | :nonspacing_mark { blanks += 1 }
   }
 
