@@ -15,7 +15,7 @@ with scenarios, test_tabs
 const titles = "#open h3"
 
 // The host has the first seat, and computers have the others that are taken.
-fn table_of(host: TestClient, title: Str, seats_taken: Int, is_open: Bool = true) -> Text {
+pub fn table_of(host: TestClient, title: Str, seats_taken: Int, is_open: Bool = true) -> Text {
   wait(1s)
   id = host.send(
     Server.hosting.create(Title.of(title) else panic("that's short"), small_board, :single)

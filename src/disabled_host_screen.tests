@@ -1,0 +1,77 @@
+// What becomes of a member's games while they're disabled.
+import test_tabs { css }
+import server/scenarios { becomes_true, wait }
+import ./account { joined, signed_in }
+import ./board_screen { cell }
+import ./helpers { names_at, start_game }
+import ./hosting
+import ./main { play }
+import ./open_games_screen { table_of }
+import ./people
+import ./people { invited }
+
+with scenarios, test_tabs
+
+const open_titles = "#open h3"
+
+fn set_disabled(id: Str, is_disabled: Bool) {
+  signed_in("admin").send(Server.people.set_disabled(id, is_disabled))
+}
+
+fn twelve_newest(host: Str, count: Int) -> List<Text> {
+  List.filled_by(12, i => "{host} {count - i}")
+}
+
+test "a disabled host's tables and invitation leave an open first screen at once, and come back" {
+  play(() => {
+    ((ann, ann_id), (bo, bo_id), cy) = (invited("ann"), invited("bo"), joined("cy"))
+    for i in 1..=13 { _ = table_of(cy, "Cy {i}", 1) }
+    for i in 1..=19 { _ = table_of(bo, "Bo {i}", 1) }
+    bo.send(Server.hosting.seat(table_of(bo, "Bo 20", 1, is_open: false), :member(ann_id)))
+    tab = ann.open_tab("/")
+    expect tab.is_visible("Invitation from bo")
+
+    set_disabled(bo_id, true)
+    expect becomes_true(500ms, () => tab.texts(css(open_titles)) == twelve_newest("Cy", 13))
+    expect not tab.is_visible("Invitation from bo") and tab.title() == "Land of Complex Primes"
+    wait(1s)
+    tab.click("More open games")
+    expect tab.texts(css(open_titles)) == ["Cy 1"] and not tab.is_visible("More open games")
+    tab.click("First open games")
+
+    set_disabled(bo_id, false)
+    expect becomes_true(500ms, () => tab.texts(css(open_titles)) == twelve_newest("Bo", 19))
+    expect tab.is_visible("Invitation from bo") and tab.title().starts_with("(1) Invited")
+  })
+}
+
+test "a disabled host's games go on for those who have a seat, and can be watched by their links" {
+  play(() => {
+    (ann, (bo, bo_id), di) = (joined("ann"), invited("bo"), joined("di"))
+    (table, game) = (table_of(bo, "Table", 1), table_of(bo, "Game", 1))
+    for id in [table, game] { di.send(Server.hosting.sit_down(id)) }
+    bo.send(Server.hosting.reorder(game, :member(bo_id), none))
+    start_game(bo, game)
+    set_disabled(bo_id, true)
+
+    watcher = ann.open_tab("/")
+    expect watcher.count(css(open_titles)) == 0
+    watcher.visit("/games/{game}")
+    expect watcher.is_visible("di's turn")
+
+    tab = di.open_tab("/")
+    expect tab.texts(css("#unfinished h3")) == ["Game", "Table"]
+    di.send(Server.hosting.leave(table))
+    expect names_at(ann, table) == ["bo"]
+    tab.visit("/games/{game}")
+    tab.click(cell(1, 1))
+    tab.click("Claim 1 + i")
+    expect becomes_true(2s, () => watcher.is_visible("bo's turn"))
+
+    for open in [watcher, tab] { open.close() }
+    wait(72h)
+    later = di.open_tab("/games/{game}")
+    later.click("Go on without bo")
+    expect later.is_visible("You won by resignation")
+  })
+}
