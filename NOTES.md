@@ -15,7 +15,7 @@ Who may see and do what:
 - No game starts with a member who hasn't accepted their seat, even by itself, and nobody can accept for someone else. The host, computers, and a member who takes a free seat count as having accepted.
 - An acceptance covers every round of a series. It lasts while seats are reordered and others come and go, and outlasts its member being disabled. It ends when that member leaves or is unseated.
 - The daily limit never stops anyone from joining, starting, playing or finishing a game that's already set up. Neither limit on hosting holds up the next round of a series.
-- Staff and admins look after accounts, and have no special power over games.
+- Staff and admins look after accounts, and have no special power over games. Disabling or enabling a member never changes a game.
 
 The game:
 - A game has two to four players, and nobody has two seats.
@@ -58,6 +58,7 @@ A series:
 - At a table that was saved before members were asked, only the host and computers have accepted. A game that had started by then goes on.
 - No mail is sent about games, so players find their turns and invitations at the top of the first screen.
 - The first screen lists other people's open games, twelve at a time. The tables that have a free seat and haven't started come first, from the one that was set up last. The rest follow, from the one that was active last.
+- While a member is disabled, no game that they host is among the open games, and their unanswered invitations are off the first screen and out of its title's count. Links still work, those who have accepted a seat still have the game, and started games go on. Enabling them brings it all back.
 - A board is a square or a disc around 0, or the square's upper right quarter. It reaches 4 to 9 steps from 0.
 - 1 + i can be claimed, unless the host chooses the house rule "1 + i stays wild".
 - A host chooses "Series" or "Single game" along with the board, and "Series" is the default. Practice games, and all that were saved before there were series, are single games.

@@ -14,10 +14,15 @@ const max_suggestions = 8
 // each accent typed as a character of its own.
 type Search = Text where it.size <= 500
 
-// The games that the user hosts or plays in, until they're over. The newest is first.
+// The games that the user hosts or plays in, until they're over. The newest is first. An
+// invitation from a disabled host is left out, unless it has been accepted.
 export query unfinished(user: User, db: State) -> List<GameView> {
   ids = db.games.all_with_key(it => it.unfinished_by_member, user.id).reversed().keys()
-  ids.map(id => games.view_of(db, user, id, access.game(db, user, id)))
+  ids.filter_map(id => {
+    game = access.game(db, user, id)
+    if db.disabled.has(game.host_id) and game.invited().has(:member(user.id)) { return none }
+    games.view_of(db, user, id, game)
+  })
 }
 
 // `next` is what to pass as `before` for the following page, if there is one.
@@ -33,13 +38,13 @@ export query finished(user: User, db: State, before: Text?) -> GamePage {
   GamePage { games: page.items, next: page.next }
 }
 
-// Other people's open games. The tables with a free seat come first, from the newest, and then the
-// rest, from the one that was active last.
+// Other people's open games, unless their host is disabled. The tables with a free seat come first,
+// from the newest, and then the rest, from the one that was active last.
 export query open_games(user: User, db: State, before: Text?) -> GamePage {
   in_order = db.games.all_by(it => it.open_and_unfinished).reversed()
   page = in_order.page(before else "", page_size, (id, stored) => {
     game = try access.visible_game(user, stored)
-    if access.takes_part(user, game) { return none }
+    if access.takes_part(user, game) or db.disabled.has(game.host_id) { return none }
     games.view_of(db, user, id, game)
   })
 

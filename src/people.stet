@@ -7,6 +7,7 @@
 import server/backend { After, Staff, Tx }
 import server/members
 import server/password_reset
+import server/rules
 import ./account
 import ./account { UserName }
 import ./account_mail
@@ -36,6 +37,21 @@ fn admin_name(db: State, id: Str) -> UserName {
   }
 
   UserName.of(name) else panic("that's short enough")
+}
+
+// An earlier release may have disabled members, and kept no list of them.
+pub fn list_the_disabled() {
+  database.change(rules.no_caller(), (db, tx) => {
+    for member in tx.members.list().items { copy_disabled(edit db, tx, member.id) }
+  })
+}
+
+fn copy_disabled(edit db: State, tx: Tx, id: Str) {
+  if tx.members.get(id)?.disabled != true {
+    db.disabled.remove(id)
+  } else if not db.disabled.has(id) {
+    db.disabled.insert(id, ())
+  }
 }
 
 pub data Person {
@@ -84,6 +100,7 @@ Invitation is backend.Change {
 export mutation withdraw(staff: Staff, edit db: State, edit tx: Tx, id: Text) {
   members.withdraw_invitation(edit tx, id, members.as_staff(staff), database)
   db.names.remove(id)
+  db.disabled.remove(id)
 }
 
 export mutation set_role(staff: Staff, edit _db: State, edit tx: Tx, id: Text, role: Role) {
@@ -91,10 +108,11 @@ export mutation set_role(staff: Staff, edit _db: State, edit tx: Tx, id: Text, r
   members.set_role(edit tx, id, role.rank(), members.as_staff(staff), database)
 }
 
-// For someone who has left. They're signed out and can't sign in, and their rows stay.
+// For a leaver or a spammer. They're signed out and can't sign in, and their rows stay. The
+// lists in lobby.stet leave out their open games and their invitations.
 export mutation set_disabled(
   staff: Staff,
-  edit _db: State,
+  edit db: State,
   edit tx: Tx,
   id: Text,
   is_disabled: Bool,
@@ -104,4 +122,6 @@ export mutation set_disabled(
   } else {
     members.enable(edit tx, id, members.as_staff(staff), database)
   }
+
+  copy_disabled(edit db, tx, id)
 }

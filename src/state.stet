@@ -19,6 +19,10 @@ pub type State {
 
   // By id. A row's owner is its host, and access.stet says who else may look inside it.
   pub games: Games = store.Table(),
+
+  // The ids of the disabled members, copied from their accounts. A query that asked the accounts
+  // would be polled by the page, and not follow each change at once.
+  pub disabled: store.Table<Text, ()> = store.Table(),
 }
 
 pub type Names = store.Table<Text, UserName, store.InMemory, NameIndexes>
@@ -108,7 +112,7 @@ pub State is saved_state.Stored {
   // nothing is saved. To add a rule, copy one of these, and test it in state.tests.
   fn rules(before: State, after: State, edit tx: saved_state.Tx) {
     // A new table won't compile until it's listed here. Give it a rule, or write `name: _`.
-    State { names, games } = after
+    State { names, games, disabled } = after
 
     only_own_name = names.all_changes(before.names, (member_id, _, _) => member_id == tx.user_id)
     kept_names = tx.keeps_rule(
@@ -123,6 +127,17 @@ pub State is saved_state.Stored {
       name => naming.is_legible(name) and namesakes(names, name).size == 1,
     )
     tx.guard_rule("a new name can be read, and doesn't read like another", is_distinct)
+
+    is_true_copy = disabled.all_changes(before.disabled, (member_id, _, row) => {
+      (row is not none) == (tx.members.get(member_id)?.disabled == true)
+    })
+
+    tx.guard_rule("a member is listed as disabled just as their account is", is_true_copy)
+
+    is_apart = disabled.all_changes(before.disabled, (_, _, _) => false)
+      or games.all_changes(before.games, (_, _, _) => false)
+    kept_apart = tx.keeps_rule("disabling or enabling a member changes no game", is_apart)
+    proved require kept_apart
 
     same_host = all_games(before.games, games, tx, change => change.keeps_its_host())
     kept_host = tx.keeps_rule("whoever sets up a game hosts it, and its board is fixed", same_host)

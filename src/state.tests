@@ -67,6 +67,24 @@ test "a new name doesn't read like another, though two that were saved earlier m
   expect passes("cy", alike, later)
 }
 
+test "nobody is listed as disabled unless their account is" {
+  var listed = State {}
+  listed.disabled.put("bo", ())
+  expect not passes("admin", State {}, listed, role: Role.admin.rank())
+}
+
+test "disabling or enabling a member changes no game" {
+  var before = with_game(table())
+  before.disabled.put("bo", ())
+  var enabled = copy before
+  enabled.disabled.remove("bo")
+  var opened = copy before
+  opened.save("1", Game { ..table(), is_open: true })
+  expect passes("ann", before, enabled) and passes("ann", before, opened)
+  opened.disabled.remove("bo")
+  expect not passes("ann", before, opened)
+}
+
 test "whoever sets up a game hosts it, and its board is fixed" {
   expect is_allowed("ann", none, invitation()) and not is_allowed("bo", none, invitation())
   expect not is_allowed("ann", table(), Game { ..table(), host_id: "bo" })
