@@ -1,0 +1,43 @@
+// A guest gives up a seat only when they mean to.
+import test_tabs { BoundingBox, BrowserTab, css }
+import server/scenarios { wait }
+import ./account { joined }
+import ./helpers { names_at, shown, small_board }
+import ./hosting
+import ./main { play }
+import ./people { invited }
+
+with scenarios, test_tabs
+
+// Taps whatever is now in the middle of that part of the screen.
+fn tap_at(tab: BrowserTab, spot: BoundingBox) {
+  page = tab.bounding_box(css("body"))
+  (x, y) = (spot.x + spot.width / 2.0, spot.y + spot.height / 2.0)
+  tab.finger_down(css("body"), x - page.x, y - page.y)
+  tab.finger_up()
+}
+
+test "a second tap on 'Accept the seat' keeps the seat, and leaving has to be confirmed" {
+  play(() => {
+    (ann, (bo, bo_id)) = (joined("ann"), invited("bo"))
+    id = ann.send(Server.hosting.create("Private", small_board, :series))
+    ann.send(Server.hosting.seat(id, :member(bo_id)))
+    tab = bo.open_tab("/games/{id}")
+    tab.resize(390, 800)
+    spot = tab.bounding_box("Accept the seat")
+    tap_at(tab, spot)
+    wait(700ms)
+    tap_at(tab, spot)
+    wait(1s)
+    expect names_at(ann, id) == ["ann", "bo"] and shown(ann, id).invited.is_empty()
+
+    tab.press("escape")
+    tab.click("Leave the table")
+    tab.click("Cancel")
+    wait(1s)
+    expect names_at(ann, id) == ["ann", "bo"] and tab.address() == "/games/{id}"
+    tab.click("Leave the table")
+    tab.click("Leave")
+    expect names_at(ann, id) == ["ann"] and tab.address() == "/"
+  })
+}
