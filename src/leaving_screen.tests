@@ -41,3 +41,35 @@ test "a second tap on 'Accept the seat' keeps the seat, and leaving has to be co
     expect names_at(ann, id) == ["ann"] and tab.address() == "/"
   })
 }
+
+type WayIn = private_invitation | open_invitation | free_seat | last_acceptance
+
+test "however a guest got their seat, no one press of any button loses it" {
+  set_time_limit(2m)
+  (way_in, is_series) = (each(WayIn.all), each(true, false))
+  play(() => {
+    (ann, (bo, bo_id)) = (joined("ann"), invited("bo"))
+    id = ann.send(
+      Server.hosting.create("Friday", small_board, if is_series { :series } else { :single })
+    )
+    ann.send(Server.hosting.set_open(id, way_in is :open_invitation | :free_seat))
+    if way_in is not :free_seat { ann.send(Server.hosting.seat(id, :member(bo_id))) }
+    if way_in is :last_acceptance { ann.send(Server.hosting.set_auto_start(id, 2)) }
+    tab = bo.open_tab("/games/{id}")
+    tab.click(if way_in is :free_seat { "Take a seat" } else { "Accept the seat" })
+
+    // The board's points only choose what to explain.
+    buttons = tab.texts(css("main button:not(.cell)"))
+    expect not buttons.is_empty()
+    for label in buttons {
+      wait(700ms)
+      tab.click(css("main button:not(.cell)", text: label))
+      wait(1s)
+      game = shown(ann, id)
+      expect game.players.size == 2
+        and game.invited.is_empty()
+        and (game.play?.resigned else []) == []
+      tab.press("escape")
+    }
+  })
+}
