@@ -50,6 +50,7 @@ A series:
 - A member keeps a name that an earlier release allowed, and nobody can take one that reads like it.
 - A host who searches for a member is offered eight at most, and first the one whose whole name they typed. Names with hidden characters come after the others.
 - A member who is seated by someone else, by hand or at a rematch, accepts the seat or declines it by leaving. A start is refused until all have accepted, and the refusal names those who haven't.
+- "Leave the table" asks first. "Decline" doesn't.
 - "Start by itself" is Off, or 2, 3 or 4 players. The game starts as soon as at least that many seats are taken and all have accepted, with the seats in the order that they have then. The first turn's three days begin then.
 - It waits for every invitation to be answered, even if there are enough players without that member, since the host gave that seat.
 - So choosing a number that the table already has can start it, and so can accepting the last invitation, declining it, or unseating that member.

@@ -1,8 +1,8 @@
 // A guest gives up a seat only when they mean to.
-import test_tabs { BoundingBox, BrowserTab, css }
-import server/scenarios { wait }
+import test_tabs { BoundingBox, BrowserTab, css, role }
+import server/scenarios { becomes_true, wait }
 import ./account { joined }
-import ./helpers { names_at, shown, small_board }
+import ./helpers { names_at, open_table, shown, small_board, start_game }
 import ./hosting
 import ./main { play }
 import ./people { invited }
@@ -39,6 +39,18 @@ test "a second tap on 'Accept the seat' keeps the seat, and leaving has to be co
     tab.click("Leave the table")
     tab.click("Leave")
     expect names_at(ann, id) == ["ann"] and tab.address() == "/"
+  })
+}
+
+test "the question goes if the game starts while it's being asked" {
+  play(() => {
+    (ann, bo) = (joined("ann"), joined("bo"))
+    id = open_table(ann, [copy bo])
+    tab = bo.open_tab("/games/{id}")
+    tab.click("Leave the table")
+    start_game(ann, id)
+    expect becomes_true(2s, () => tab.is_visible("ann's turn"))
+    expect not tab.is_visible(role(:button, "Leave"))
   })
 }
 

@@ -72,6 +72,7 @@ test "a friend follows an open table's link, takes a seat, and leaves" {
     expect becomes_true(2s, () => host.texts(css(".seat strong")) == ["ann", "bo"])
     expect not guest.is_visible("Start the game") and not guest.is_visible("Unseat ann")
     guest.click("Leave the table")
+    guest.click("Leave")
     expect guest.address() == "/"
     expect becomes_true(2s, () => host.texts(css(".seat strong")) == ["ann"])
   })

@@ -238,6 +238,13 @@ view GuestControls(game: GameView) {
     router.replace("/")
   }
 
+  // This button takes the place of the one that gave them the seat, so a second tap lands on it.
+  fn ask_to_leave() {
+    if await dialog.confirm("Leave this table?", accept: "Leave", is_destructive: true) {
+      await leave()
+    }
+  }
+
   <div class="row">
     if status.is_invited(game) {
       <button class="primary" on.click={await Server.hosting.accept(game.id)}>
@@ -245,7 +252,7 @@ view GuestControls(game: GameView) {
       </button>
       <button on.click={await leave()}>"Decline"</button>
     } else if game.my_seat is not none {
-      <button on.click={await leave()}>"Leave the table"</button>
+      <button on.click={await ask_to_leave()}>"Leave the table"</button>
     } else if game.players.size < max_players {
       <button class="primary" on.click={await Server.hosting.sit_down(game.id)}>
         "Take a seat"
