@@ -32,3 +32,22 @@ test "the Claim button leaves all of a prime's factors in view" {
     expect not overlap(tab.bounding_box(css(".equation")), tab.bounding_box("Claim −9 − 4i"))
   })
 }
+
+test "no button covers any point's equation, and neither is cut off, on the largest board" {
+  set_time_limit(5m)
+  width = each(320, 390, 1280)
+  play(() => {
+    tab = game_on_screen(width)
+    var claimable = 0
+    for point in largest.points() {
+      tab.click(cell(point.re, point.im))
+      if tab.is_visible("Claim {point.text()}") { claimable += 1 }
+      (panel, equation) = (tab.bounding_box(css(".inspector")), tab.bounding_box(css(".equation")))
+      expect not tab.bounding_boxes(css("main button")).any(button => overlap(button, equation))
+      expect 0.0 <= panel.x and panel.x + panel.width <= F64(width)
+      expect not tab.overflows_horizontally(css(".inspector, .equation, .inspector .primary"))
+    }
+
+    expect claimable == 4 * 27
+  })
+}
