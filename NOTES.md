@@ -24,6 +24,7 @@ The game:
 - Players claim only on their own turn, one prime at a time, and only for themselves.
 - A prime and its quarter-turn rotations are claimed together, once in a single game or a round. A claim is never taken back.
 - A point's listed factors multiply back to it, allowing for rotation.
+- No button covers a point's equation, on screens from 320 pixels wide.
 - A point belongs to whoever holds more of its prime factors than any other player does, counting repeats. A factor that nobody has claimed counts for nobody.
 - Nobody owns 0, 1, i, −1 or −i.
 - A tied point belongs to nobody and connects nothing.

@@ -6,12 +6,21 @@ import ../../share/ownership { Seat }
 import ../../share/regions
 import ./position { Position }
 
-// `on.choose` is given a factor that the person wants to look at.
-pub view Explanation(position: Position, point: Gaussian, on.choose: Gaussian) {
+// `on.choose` is given a factor that the person wants to look at. `children` go beside the
+// equation, or below it if there's no room.
+pub view Explanation(
+  position: Position,
+  point: Gaussian,
+  on.choose: Gaussian,
+  children: view() = view() {},
+) {
   live factors = position.factors(point)
 
   <div class="explanation">
-    <h2 class="equation math">{equation(point)}</h2>
+    <div class="heading">
+      <h2 class="equation math">{equation(point)}</h2>
+      children()
+    </div>
     if @factors.size > 1 {
       <ul class="factors" aria-label="Prime factors">
         for i, prime in @factors key i {

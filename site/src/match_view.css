@@ -6,9 +6,8 @@ h1 { font-size: 1.4rem }
 .round { margin-block: -0.4rem }
 .summary hgroup { display: flex; flex-wrap: wrap; align-items: baseline; justify-content: space-between; gap: 0 1rem }
 .details > :global(*) { min-width: 0 }
-.inspector { position: relative; padding: 1rem }
+.inspector { padding: 1rem }
 .inspector > p { margin: 0 }
-.inspector > .primary { position: absolute; inset-block-start: 0.75rem; inset-inline-end: 0.75rem }
 
 /* The board is as large as it can be while all of it is in the window. */
 @media (min-width: 52rem) {

@@ -132,10 +132,11 @@ view Inspector(
 
   <div class="card inspector">
     if @chosen is some(point) {
-      if may_claim {
-        <button class="primary" on.click={await make_claim(point)}>"Claim {point.text()}"</button>
-      }
-      <Explanation position={position} point={point} on.choose={@chosen = value}/>
+      <Explanation position={position} point={point} on.choose={@chosen = value}>
+        if may_claim {
+          <button class="primary" on.click={await make_claim(point)}>"Claim {point.text()}"</button>
+        }
+      </Explanation>
     } else if status.is_my_turn(game) {
       <p>"Choose a free prime to see what it would win you, and then claim it."</p>
     } else {
