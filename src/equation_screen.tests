@@ -38,8 +38,12 @@ test "no button covers any point's equation, and neither is cut off, on the larg
   width = each(320, 390, 1280)
   play(() => {
     tab = game_on_screen(width)
+    primes = largest.primes()
     var claimable = 0
+
     for point in largest.points() {
+      // Only a prime has a button beside it, so the rest are just tried where there's least room.
+      if width > 320 and not primes.has(point.upright()) { continue }
       tab.click(cell(point.re, point.im))
       if tab.is_visible("Claim {point.text()}") { claimable += 1 }
       (panel, equation) = (tab.bounding_box(css(".inspector")), tab.bounding_box(css(".equation")))
