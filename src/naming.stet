@@ -11,6 +11,7 @@ const blank_signs = [
 
 // Whether it may be drawn as nothing, or as a gap of any width. So every space but ' ' is hidden.
 fn is_hidden(c: Char) -> Bool {
+  if c is ' '..='~' { return false }  // A search asks this of every name.
   not unicode.is_printable(c) or unicode.is_default_ignorable(c) or blank_signs.has(c)
 }
 
