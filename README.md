@@ -36,6 +36,7 @@ Of every change that the server can make (src/rules.stet). These say nothing abo
 - The first seat opens round 1, the second round 2, and so on. So nobody opens two, and if a series ends with two or more players still in, each has opened one.
 - A finished game never changes, and nor do the claims of a round that has ended.
 - Only staff can set someone else's name.
+- Disabling or enabling a member changes no game.
 
 Of the requests that the server has to accept (src/acceptance.stet). The limits on hosting never hold these up.
 - A claim of a free prime, made in turn from a screen that's up to date, is accepted, and that prime is the one that's saved. A claim from a screen that's a round behind is refused.
@@ -62,24 +63,27 @@ A change that would break one of these saves nothing.
 - A game has at most four players, and at least two once it has started. Nobody has two seats.
 - A series has no more rounds than seats.
 - An acceptance ends when its member leaves or is unseated.
-- Nobody takes a name that differs from another member's only in case, extra spaces or invisible characters. Recognizing those is only tested, and REVIEWS.md has some that get through.
+- Nobody takes a name that reads like another member's. Which names read alike is only tested, and Limits has what gets through.
 - A game has at most one rematch.
 
 ## What's only tested
 - That every factor of a board's points is among the primes that it offers. That's tried for every point of every board.
 - That the server accepts the other fair requests, words its refusals well, and copes with races, lost replies, crashes and restarts.
-- That a host finds a member by their name, and that nobody takes a computer's name.
+- That a host finds a member by their name, and that nobody takes a reserved name, such as a computer's.
+- That no blank, unusual space or direction mark disguises a name. src/naming.tests tries each blank at every place in a name, and compares short names with a model of how right-to-left text is drawn.
 - The limit of 20 games, that a member under the daily limit gets a new game, and how a rematch or a practice game is set up.
 - That a series counts as one game in the lists and toward both limits. Whole series are also compared with a plain model, in src/series_model.tests.
 - That a table which starts by itself keeps the order of its seats, whoever's change starts it. Drawn changes to a table are compared with a plain model, in src/auto_start_model.tests.
-- The order and the pages of the open games.
+- The order and the pages of the open games, and that the first screen leaves out a disabled host's open games and unanswered invitations. Drawn games are compared with a plain model, in src/disabled_host_model.tests.
+- That no single press, other than on "Decline", loses a guest their seat.
 - That a table and a game which were saved before members were asked still work. test/before_invitations/ has that release's data.
 - That games which were saved before there were series go on as single games. test/before_series/ has that release's data.
 - That a table which was saved before one could start by itself waits for its host. test/before_auto_start/ has that release's data.
+- That members who already had disguised names can play on, and that a host who was already disabled is left out of the lists. test/before_name_checks/ has that release's data.
 - That the totals at the top of the page are the ones in the standings. The page works them out once, and draws both from that.
 - That a visitor is refused, and that no list or other reply gives away a private game, its moves, or an email address.
 - That a computer always finds a move, and how well it plays.
-- Sending a game to the page, and all that the page draws from it: colors, scores, standings, results, earlier rounds, previews, explanations, invitations and lists. The longest names are tried on screens from 320 pixels wide. Each point's written equation is multiplied out, on the largest board.
+- Sending a game to the page, and all that the page draws from it: colors, scores, standings, results, earlier rounds, previews, explanations, invitations and lists. The longest names are tried on screens from 320 pixels wide. Each point's written equation is multiplied out, on the largest board, and no button covers it.
 - Accounts, which came with Stet's starter. The search for requests that break a rule never gets to set a password, since that takes a mailed code.
 
 ## Limits
@@ -87,7 +91,9 @@ A change that would break one of these saves nothing.
 - A table that's set to start by itself waits for every invitation to be answered, even if it has enough players without that member.
 - No mail says that a table has started by itself. So a host or a guest who stays away for three days of their turn can be dropped from a game that they never saw begin.
 - An outage counts toward a turn's three days. After a long one, a player can be dropped who had no chance to move.
-- Letters that only look alike make different names. "Ann" with a Cyrillic А can pass for Ann, so a host may seat the wrong person.
+- Letters that only look alike make different names. "Ann" with a Cyrillic А can pass for Ann, so a host may seat the wrong person. The same goes for digits and signs that look alike, for a small addition such as a dot or an accent, and for a character that's only blank in some font that we don't know of.
+- A disguised name that an earlier release saved is kept. A host is offered it after the plain one, but has nothing else to tell them apart by. Staff can see both addresses, and disable the stranger.
+- A few harmless names are refused. A name that mixes a right-to-left script with digits, signs or another script can't have just the letters and digits of another member's. So if one member has a Hebrew name followed by 21, nobody can have it followed by 12.
 
 ## Finding your way
 - share/ has the game itself, from gaussian.stet up to play.stet and standings.stet. The server and the page both use it.
@@ -103,7 +109,7 @@ The page uses Stet's look, data_table, sortable, combobox, dialog, tabs, toasts,
 ## Putting it online
 Stet's pages are experimental, and `stet doc KNOWN.pages` lists their known bugs.
 
-Take a backup before you upgrade from a release that had no "Start by itself", since it may not start on data that this one has saved.
+Take a backup before you upgrade from a release that had no "Start by itself", or that still listed a disabled host's games, since it may not start on data that this one has saved.
 
 For a hosting service, run `stet release --verify --target x86_64-linux-gnu` and then `stet deploy docker`, which adds a Dockerfile and out/backup. Ship everything in out/, and give it these settings. `stet doc DEPLOY BACKUPS` has the rest.
 - HOST=0.0.0.0 serves other machines, and PORT is 8080 by default. HOSTS lists the names that people call it by, separated by commas, such as notes.example.com or a router's nas.lan or nas.fritz.box. The server refuses any other, apart from an address or a local name such as localhost.
