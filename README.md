@@ -75,7 +75,7 @@ A change that would break one of these saves nothing.
 - That a series counts as one game in the lists and toward both limits. Whole series are also compared with a plain model, in src/series_model.tests.
 - That a table which starts by itself keeps the order of its seats, whoever's change starts it. Drawn changes to a table are compared with a plain model, in src/auto_start_model.tests.
 - The order and the pages of the open games, and that the first screen leaves out a disabled host's open games and unanswered invitations. Drawn games are compared with a plain model, in src/disabled_host_model.tests.
-- That no single press, other than on "Decline", loses a guest their seat.
+- That a guest who has accepted or taken a seat is asked before they give it up.
 - That a table and a game which were saved before members were asked still work. test/before_invitations/ has that release's data.
 - That games which were saved before there were series go on as single games. test/before_series/ has that release's data.
 - That a table which was saved before one could start by itself waits for its host. test/before_auto_start/ has that release's data.
