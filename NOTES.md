@@ -7,7 +7,7 @@ There are none.
 Who may see and do what:
 - A visitor sees the rules of the game, and nothing else.
 - A member sees other members' names, and only staff see email addresses.
-- Nobody can take a name that reads like another member's, or like a reserved one. Case, extra or unusual spaces, blank characters and another order of typing what's drawn the same make no difference to that, but letters that only look alike make different names.
+- Nobody can take a name that reads like another member's, or like a reserved one. Case, extra or unusual spaces and blank characters make no difference to that, and nor does the order of typing if the two are drawn the same, but letters that only look alike make different names.
 - A private game is seen only by its host and its players. Any member can watch an open one.
 - Only the host seats other people, orders the seats, opens the table, starts the game or deletes it. A member can take a free seat at an open table, and can leave any table before it starts.
 - Only the host sets "Start by itself", and only until the game starts. It's Off for a new table and a rematch.
