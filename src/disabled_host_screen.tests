@@ -75,3 +75,19 @@ test "a disabled host's games go on for those who have a seat, and can be watche
     expect later.is_visible("You won by resignation")
   })
 }
+
+test "a disabled host's invitation can be accepted by its link, and is then on the first screen" {
+  play(() => {
+    ((bo, bo_id), (cy, cy_id)) = (invited("bo"), invited("cy"))
+    id = table_of(bo, "Private", 1, is_open: false)
+    bo.send(Server.hosting.seat(id, :member(cy_id)))
+    set_disabled(bo_id, true)
+    tab = cy.open_tab("/")
+    expect tab.has_text(css("main"), "You have no games going.") and tab.count(css(".game")) == 0
+
+    tab.visit("/games/{id}")
+    tab.click("Accept the seat")
+    tab.click("Games")
+    expect tab.texts(css("#unfinished .standing")) == ["Seating players: 2 of 4"]
+  })
+}

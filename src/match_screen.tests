@@ -290,6 +290,24 @@ test "a member practices with a computer, and then plays it again" {
   })
 }
 
+test "a link to the rematch takes the place of 'Play again', once a rival has asked for one" {
+  play(() => {
+    (ann, bo) = (joined("Ann"), joined("Bo"))
+    id = started_game(ann, [copy bo])
+    ann.send(Server.playing.resign(id))
+    tab = ann.open_tab("/games/{id}")
+    expect tab.is_visible("Play again")
+    _ = bo.send(Server.hosting.rematch(id))
+    expect becomes_true(2s, () => tab.is_visible("Go to the rematch"))
+    expect not tab.is_visible("Play again")
+
+    wait(1s)
+    tab.click("Go to the rematch")
+    expect tab.texts(css(".seat strong")) == ["Bo", "Ann"]
+    expect tab.is_visible("Bo has invited you to play. The game can't start until you answer.")
+  })
+}
+
 test "a host who isn't playing can bring an abandoned game to an end" {
   play(() => {
     ann = joined("ann")

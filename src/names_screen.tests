@@ -85,3 +85,18 @@ test "ordinary names in any alphabet can still join, and each is offered first f
     }
   })
 }
+
+test "someone whose name is refused is told whether it's taken, too alike, or has hidden characters" {
+  play(() => {
+    _ = joined_as("Ann Lee", "ann")
+    for i, (name, reason) in [
+      ("Ann Lee\u{2800}", "Someone already has that name."),
+      ("Gauss", "Someone already has that name."),
+      ("Ann L\u{200a}ee", "That's too like another member's name."),
+      ("Ann Lee\u{200f}", "Type the name again, without hidden characters."),
+      ("Flo\u{2800}", "Type the name again, without hidden characters."),
+    ] {
+      expect joined_as(name, "stranger{i}") fails e and e.field == "name" and e.message == reason
+    }
+  })
+}

@@ -1,7 +1,7 @@
 import test_tabs { open_tab }
-import server/scenarios { TestClient, anonymous, checkpoint }
-import ./account { mailed_code, signed_in }
-import ./main { play }
+import server/scenarios { TestClient, anonymous, checkpoint, start }
+import ./account { joined_as, mailed_code, signed_in }
+import ./main { admin_settings, play, play_with }
 import ./people
 import ./reset
 import ./roles { Role }
@@ -67,5 +67,16 @@ test "an admin can disable another, even the first, but not themselves" with sce
     ann.send(Server.people.set_disabled(id_of(ann, "admin"), true))
     expect first.send(Server.people.list()) fails e and e.kind is :signed_out
     expect ann.send(Server.people.set_disabled(ann_id, true)) fails e and e.kind is :forbidden
+  })
+}
+
+test "an admin who is added later is Admin 2, if a member has joined as Admin" with scenarios {
+  play_with([], () => {
+    member = joined_as("Admin", "ann")
+    start(admin_settings)
+    everyone = signed_in("admin").send(Server.people.list()).sorted_by(person => person.name[..])
+    expect everyone.map(person => "{person.name}: {person.email}, {person.role.name}")
+      == ["Admin: ann@example.com, member", "Admin 2: admin@example.com, admin"]
+    expect member.send(Server.people.list()) fails e and e.kind is :forbidden
   })
 }

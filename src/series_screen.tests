@@ -1,6 +1,6 @@
 // A series, through the page. The scores are those that the owner gave.
 import test_tabs { BrowserTab, css, open_tab }
-import server/scenarios { wait }
+import server/scenarios { becomes_true, wait }
 import ./account { joined }
 import ./board_screen { cell, explanation }
 import ./helpers {
@@ -264,6 +264,26 @@ test "the top of the page has each total so far, also while looking back or tryi
     take_turns(players, id, three_late[2..])
     wait(2s)
     expect scores(tab)[1] == "0" and totals(tab) == ["12", "10"]
+  })
+}
+
+test "a watcher looks back from a round that has no claim yet, and the headline stays as it is" {
+  play(() => {
+    players = [joined("Ann"), joined("Di")]
+    id = started_series(players)
+    tab = joined("Ed").open_tab("/games/{id}")
+    take_turns(players, id, in_order)
+    expect comes_to_say(tab, "Di's turn") and becomes_true(2s, () => tab.is_visible("Round 2 of 2"))
+    expect tab.texts(css(".history")) == ["There are none yet in this round."]
+
+    wait(1s)
+    tab.click("Round 1")
+    expect tab.texts(css(".headline, .round")) == ["Di's turn", "Round 1 of 2"]
+    expect scores(tab) == ["11", "1"]
+    tab.click("Back to now")
+    expect tab.is_visible("Round 2 of 2")
+      and scores(tab) == ["0", "0"]
+      and totals(tab) == ["11", "1"]
   })
 }
 

@@ -1,11 +1,12 @@
 // Choosing a board and seating players, through the page.
 import test_tabs { css, open_tab }
 import server/scenarios { becomes_true, wait }
-import ./account { join_by_form, joined }
-import ./helpers { names_at, open_table, start_game }
+import ./account { UserName, join_by_form, joined, signed_in }
+import ./helpers { names_at, open_table, shown, start_game }
 import ./main { play }
 import ./hosting
 import ./lobby
+import ./people
 import ./people { invited }
 
 with scenarios, test_tabs
@@ -174,5 +175,52 @@ test "a host gets a series unless they choose a single game, and its table and i
     host.click("Start the game")
     expect host.is_visible("Your turn") and host.is_visible("Round 1 of 2") == is_series
     expect host.count(css(".standings")) == if is_series { 1 } else { 0 }
+  })
+}
+
+test "a host can't move a guest who has left, and can't start once she has unseated herself" {
+  play(() => {
+    (ann, bo) = (joined("Ann"), joined("Bo"))
+    id = open_table(ann, [copy bo])
+    seats = shown(ann, id).players.map(seated => seated.player)
+    tab = ann.open_tab("/games/{id}")
+    bo.send(Server.hosting.leave(id))
+    expect ann.send(Server.hosting.reorder(id, seats[1], seats[0])) fails e
+      and e.message == "They've left the table."
+
+    tab.click("Unseat Ann")
+    expect tab.is_visible("Nobody has a seat yet.") and tab.is_disabled("Start the game")
+  })
+}
+
+test "a member who finds a table full is offered no seat, and watches the game" {
+  play(() => {
+    ann = joined("Ann")
+    id = open_table(ann, [joined("Bo"), joined("Cy"), joined("Di")])
+    tab = joined("Ed").open_tab("/games/{id}")
+    expect tab.is_visible("The seats are all taken, but you can stay and watch.")
+    expect not tab.is_visible("Take a seat")
+
+    start_game(ann, id)
+    expect becomes_true(2s, () => tab.has_text(css("main"), "You're watching."))
+    expect not tab.is_visible("Resign")
+  })
+}
+
+test "a host's search offers the first eight members who match, or says that none does" {
+  play(() => {
+    (ann, admin) = (joined("Ann"), signed_in("admin"))
+    letters = ["A", "B", "C", "D", "E", "F", "G", "H", "I", "J"]
+    for letter in letters.reversed() {
+      admin.send(Server.people.invite(UserName("Pat {letter}"), "{letter}@example.com", :member))
+    }
+
+    (tab, offered) = (ann.open_tab("/games/{open_table(ann, [])}"), css("[role=option]"))
+    tab.type("Seat a member", "Pat")
+    expect tab.texts(offered) == letters[..8].map(letter => "Pat {letter}")
+    tab.type("Seat a member", "Pat J")
+    expect tab.texts(offered) == ["Pat J"]
+    tab.type("Seat a member", "Zed")
+    expect tab.is_visible("Nobody by that name. Open the table, and send them its link.")
   })
 }
