@@ -2,7 +2,9 @@
 import server/scenarios
 import ./account { joined }  // so that stet eval has it
 
-pub const admin_settings: List<Text> = ["ADMIN_EMAIL=admin@example.com", "ADMIN_PASSWORD=a-password"]
+pub const admin_settings: List<Text> = [
+  "ADMIN_EMAIL=admin@example.com", "ADMIN_PASSWORD=a-password",
+]
 
 // Starts the server, with an admin, and runs a scene.
 pub fn play(scene: fn()) { play_with(admin_settings, scene) }

@@ -1,8 +1,8 @@
 // A game in a list, with a map of how it stands.
 import widgets/relative_time { RelativeTime }
-import ../../share/standings { Standings }
 import ../../src/games { GameView }
 import ./mini_map { MiniMap }
+import ./progress { Progress }
 import ./rounds
 import ./status
 
@@ -13,19 +13,19 @@ pub view GameCards(games: [GameView], ...ul) {
 }
 
 view GameCard(game: GameView) {
-  live position =
-    status.position_in(game, game.play.map(play => play.round_alone(rounds.latest(play))))
-  live series = if game.format is :series { game.play } else { none }
-  live standings = @series.map(play => Standings(@position.survey, play))
+  live progress = Progress(game)
+  live position = @progress.position
 
   <a class="card game" class.mine={status.waits_for_me(game)} href="/games/{game.id}">
     <div aria-hidden="true"><MiniMap board={game.board} territory={@position.territory}/></div>
     <div class="words">
       <h3>{game.title}</h3>
-      <p class="standing">{status.headline(game, @position)}</p>
+      <p class="standing">{status.headline(game, @progress)}</p>
       if status.auto_start_note(game) is some(note) { <small class="auto-start">{note}</small> }
-      if @series is some(play) {
-        <small class="series">"Series · {rounds.title(play, rounds.latest(play))} · Totals:"</small>
+      if game.format is :series and game.play is some(play) {
+        <small class="series">
+          "Series · {rounds.title(play, rounds.current(play))} · Totals:"
+        </small>
       } else if game.format is :series {
         <small class="series">"Series"</small>
       }
@@ -35,9 +35,7 @@ view GameCard(game: GameView) {
             <span class="token seat-{seat}"></span>
             <span class="name">{@position.names[seat]}</span>
             if game.play is not none {
-              <strong class="number">
-                "{@standings?.total(seat) else @position.territory.score(seat)}"
-              </strong>
+              <strong class="number">"{@progress.tally(seat)}"</strong>
             } else if game.invited.has(game.players[seat].player) {
               <small class="muted">"hasn't accepted"</small>
             }

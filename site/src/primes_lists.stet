@@ -3,6 +3,7 @@ import widgets/tabs
 import ../../share/gaussian { Gaussian }
 import ../../share/play { Claim, Play }
 import ./rounds
+import ./snapshot { Replay, Snapshot }
 
 pub view FreePrimes(play: Play, chosen: Gaussian?, on.choose: Gaussian) {
   live free = play.free_primes()
@@ -24,17 +25,14 @@ pub view FreePrimes(play: Play, chosen: Gaussian?, on.choose: Gaussian) {
   </section>
 }
 
-// The board after the first `count` claims of a round.
-pub data Replay { round: Int, count: Int }
-
 // `replayed` is none while the board shows all the claims that there are by now.
-pub view History(play: Play, round: Int, names: [Text], edit replayed: Replay?) {
+pub view History(play: Play, shown: Snapshot, edit replayed: Replay?) {
   live played = rounds.all(play)
-    .filter(other => other == rounds.latest(play) or not play.claims_in(other).is_empty())
-  live claims = play.claims_in(round)
+    .filter(other => other == rounds.current(play) or not play.claims_in(other).is_empty())
+  live claims = play.claims_in(shown.round)
 
   fn show(chosen_round: Int, count: Int) {
-    is_now = chosen_round == rounds.latest(play) and count == play.claims_in(chosen_round).size
+    is_now = chosen_round == rounds.current(play) and count == play.claims_in(chosen_round).size
     @replayed = if is_now { none } else { Replay { round: chosen_round, count } }
   }
 
@@ -47,7 +45,7 @@ pub view History(play: Play, round: Int, names: [Text], edit replayed: Replay?) 
         id="rounds"
         aria-label="Rounds"
         items={@played}
-        selected={round}
+        selected={shown.round}
         on.select={show(value, play.claims_in(value).size)}
       >
         view label(other) { "Round {other + 1}" }
@@ -55,17 +53,17 @@ pub view History(play: Play, round: Int, names: [Text], edit replayed: Replay?) 
       <tabs.Panel id="rounds">
         <Claims
           claims={@claims}
-          names={names}
+          names={shown.position.names}
           replayed={@replayed?.count}
-          on.choose={show(round, value)}
+          on.choose={show(shown.round, value)}
         />
       </tabs.Panel>
     } else {
       <Claims
         claims={@claims}
-        names={names}
+        names={shown.position.names}
         replayed={@replayed?.count}
-        on.choose={show(round, value)}
+        on.choose={show(shown.round, value)}
       />
     }
   </section>

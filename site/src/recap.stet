@@ -2,9 +2,8 @@
 import ../../share/play { Play }
 import ../../src/games { GameView }
 import ./mini_map { MiniMap }
-import ./primes_lists { Replay }
 import ./rounds
-import ./status
+import ./snapshot { Replay, position_in }
 
 // It stays until everyone who is still in has claimed in the new round.
 pub view Recap(game: GameView, play: Play, on.replay: Replay) {
@@ -15,7 +14,7 @@ pub view Recap(game: GameView, play: Play, on.replay: Replay) {
 
   claims = play.claims_in(round)
   last = claims[claims.size - 1]
-  position = status.position_in(game, play.round_alone(round))
+  position = position_in(game, play.round_alone(round))
   scores = position.seats().map(seat => "{position.names[seat]} {position.territory.score(seat)}")
 
   <section class="card recap">

@@ -1,8 +1,9 @@
 // What the screens say about the rounds of a series.
 import ../../share/play { Play }
 
-// The round whose board is shown. A series can end in one that nobody has claimed in.
-pub fn latest(play: Play) -> Int {
+// The round whose board is shown, unless someone looks back. It's the one that's being played, but
+// a series can end in one that nobody has claimed in.
+pub fn current(play: Play) -> Int {
   if not play.is_over() or not play.claims.is_empty() { return play.round() }
   previous(play) else play.round()
 }

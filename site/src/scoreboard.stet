@@ -2,36 +2,36 @@
 // their total is beside it.
 import icons { Icon }
 import ../../share/ownership { Seat }
-import ../../share/play { Format, Play }
-import ../../share/standings { Standings }
 import ./position { Position }
+import ./progress { Progress }
+import ./snapshot { Snapshot }
 
-// In a series, `play` is just the round that's shown, and `standings` are those of the whole series
-// as it is now. A single game has none.
-pub view Scoreboard(
-  play: Play,
-  format: Format,
-  position: Position,
-  preview: Position?,
-  standings: Standings?,
-  turn: Seat?,
-  my_seat: Seat?,
-  winners: [Seat],
-) {
-  <ul class="scores" class.with-totals={standings is not none} aria-label="Scores">
-    for seat in position.seats() {
-      score = position.territory.score(seat)
-      <li class="seat-{seat}" class.resigned={not play.is_in(seat)} aria-current={turn == seat}>
+// The scores are those of the board that's shown, but the totals are always the game's as it is
+// now.
+pub view Scoreboard(progress: Progress, shown: Snapshot, preview: Position?, my_seat: Seat?) {
+  live is_series = progress.standings is not none
+
+  // The winners of a series are crowned in its standings, since they may have lost its last round.
+  live has_crowns = shown.is_now and not @is_series
+
+  <ul class="scores" class.with-totals={@is_series} aria-label="Scores">
+    for seat in shown.position.seats() {
+      score = shown.position.territory.score(seat)
+      <li
+        class="seat-{seat}"
+        class.resigned={shown.resigned.has(seat)}
+        aria-current={shown.turn == seat}
+      >
         <span class="token"></span>
         <div class="player">
           <strong>
-            {position.names[seat]} if seat == my_seat { " (you)" }
+            {shown.position.names[seat]} if seat == my_seat { " (you)" }
           </strong>
-          <small>{holdings(play, format, position, seat)}</small>
+          <small>{holdings(shown, seat, @is_series)}</small>
         </div>
-        if winners.has(seat) { <Crown/> }
+        if @has_crowns and progress.winners.has(seat) { <Crown/> }
         <div class="figure">
-          if standings is not none { <span class="label">"This round"</span> }
+          if @is_series { <span class="label">"This round"</span> }
           <span class="score number" title="The size of their largest region">
             "{score}"
             if preview?.territory.score(seat) is some(later) and later != score {
@@ -39,7 +39,7 @@ pub view Scoreboard(
             }
           </span>
         </div>
-        if standings?.total(seat) is some(total) {
+        if progress.standings?.total(seat) is some(total) {
           <div class="figure">
             <span class="label">"Total"</span>
             <span class="total number" title="Their total so far in the series">"{total}"</span>
@@ -54,9 +54,9 @@ pub view Crown() {
   <span class="crown" role="img" aria-label="Winner"><Icon name={icons.crown}/></span>
 }
 
-fn holdings(play: Play, format: Format, position: Position, seat: Seat) -> Text {
-  primes = play.claims.count(made => made.seat == seat).with_noun("prime", "primes")
-  points = position.territory.area(seat).with_noun("point", "points")
-  if play.is_in(seat) { return "{primes}, {points} in all" }
-  if format is :series { "Left the series" } else { "Resigned with {primes}" }
+fn holdings(shown: Snapshot, seat: Seat, is_series: Bool) -> Text {
+  primes = shown.claims.count(made => made.seat == seat).with_noun("prime", "primes")
+  points = shown.position.territory.area(seat).with_noun("point", "points")
+  if not shown.resigned.has(seat) { return "{primes}, {points} in all" }
+  if is_series { "Left the series" } else { "Resigned with {primes}" }
 }

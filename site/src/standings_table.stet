@@ -3,8 +3,7 @@ import fields
 import extra/data_table
 import ../../share/ownership { Seat }
 import ../../share/play { Play }
-import ../../share/standings { Standings }
-import ./position { Position }
+import ./progress { Progress }
 import ./rounds
 import ./scoreboard { Crown }
 
@@ -12,10 +11,9 @@ data Row { seat: Seat, name: Text, total: Int }
 
 Row is fields.Fields
 
-pub view StandingsTable(play: Play, position: Position, standings: Standings) {
-  live winners = if play.is_over() { standings.leaders(play) } else { [] }
-  live rows = position.seats()
-    .map(seat => Row { seat, name: position.names[seat], total: standings.total(seat) })
+pub view StandingsTable(play: Play, progress: Progress) {
+  live rows = progress.position.seats()
+    .map(seat => Row { seat, name: progress.position.names[seat], total: progress.tally(seat) })
   live columns = columns_for(play)
   live table = data_table.table(@rows, row => "{row.seat}", @columns)
 
@@ -26,7 +24,7 @@ pub view StandingsTable(play: Play, position: Position, standings: Standings) {
         if field.to_int() is some(round) {
           if rounds.is_unplayed(play, round) {
             <span class="muted" role="img" aria-label="Not played">"–"</span>
-          } else if standings.rounds.get(round) is some(territory) {
+          } else if progress.standings?.rounds.get(round) is some(territory) {
             "{territory.score(row.seat)}"
           }
         } else if field == "total" {
@@ -38,7 +36,7 @@ pub view StandingsTable(play: Play, position: Position, standings: Standings) {
               <span title={row.name}>{row.name}</span>
               if not play.is_in(row.seat) { <small class="muted">" (resigned)"</small> }
             </span>
-            if @winners.has(row.seat) { <Crown/> }
+            if progress.winners.has(row.seat) { <Crown/> }
           </div>
         }
       }

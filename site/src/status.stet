@@ -4,19 +4,7 @@ import ../../share/play { Play }
 import ../../share/standings { Standings }
 import ../../share/wording
 import ../../src/games { GameView }
-import ./position { Position }
-
-// The board once the game has had `play`'s claims.
-pub fn position_in(game: GameView, play: Play?) -> Position {
-  claim result.board == game.board
-  claim if play is some(so_far) {
-    so_far.is_held_by(result.holders)
-  } else {
-    result.holders.is_empty()
-  }
-
-  Position(game.board, game.players.map(seated => seated.name), play?.holders() else Map())
-}
+import ./progress { Progress }
 
 pub fn is_my_turn(game: GameView) -> Bool {
   game.my_seat is some(seat) and game.play?.turn() == seat
@@ -35,40 +23,35 @@ pub fn auto_start_note(game: GameView) -> Text? {
   "Starts by itself at {try game.auto_start} players{proviso}"
 }
 
-// `position` has to be the game's latest.
-pub fn headline(game: GameView, position: Position) -> Text {
+pub fn headline(game: GameView, progress: Progress) -> Text {
   if is_invited(game) { return "Invitation from {game.host_name}" }
   play = game.play else return "Seating players: {game.players.size} of {max_players}"
   if is_my_turn(game) { return "Your turn" }
-  if play.turn() is some(seat) { return "{position.names[seat]}'s turn" }
-  if play.format is :series { return series_result(game, play, position) }
+  if play.turn() is some(seat) { return "{game.players[seat].name}'s turn" }
 
-  winners = play.leaders(position.territory)
-  [winner] = winners else return "{position.list_names(winners)} share the win"
-  name = name_or_you(game, winner)
-  if play.contenders().size == 1 { return "{name} won by resignation" }
-  "{name} won with a region of {position.territory.score(winner)}"
-}
-
-fn series_result(game: GameView, play: Play, position: Position) -> Text {
-  standings = Standings(position.survey, play)
-  winners = standings.leaders(play)
-  (first, is_shared) = (winners[0], winners.size > 1)
-  who = if is_shared {
-    "{position.list_names(winners)} share the win"
-  } else {
-    "{name_or_you(game, first)} won the series"
+  who = who_won(game, progress)
+  if play.contenders().size == 1 { return "{who} by resignation" }
+  (best, is_shared) = (progress.tally(progress.winners[0]), progress.winners.size > 1)
+  if progress.standings is some(standings) {
+    total = if is_shared { "totals" } else { "a total" }
+    return "{who} with {total} of {best}{tie_break(game, play, standings, progress.winners)}"
   }
 
-  if play.contenders().size == 1 { return "{who} by resignation" }
-  by_total = "{who} with {if is_shared { "totals" } else { "a total" }} of {standings.total(first)}"
-  outdone = standings.front_runners(play).filter(seat => not winners.has(seat))
-  if outdone.is_empty() { return by_total }
-
-  theirs = outdone.map(seat => "{position.names[seat]}'s {standings.points_owned(seat)}")
-  "{by_total}, and {standings.points_owned(first)} points owned to {wording.list_names(theirs)}"
+  if is_shared { who } else { "{who} with a region of {best}" }
 }
 
-fn name_or_you(game: GameView, seat: Seat) -> Text {
-  if seat == game.my_seat { "You" } else { game.players[seat].name }
+fn who_won(game: GameView, progress: Progress) -> Text {
+  [winner] =
+    progress.winners else return "{progress.position.list_names(progress.winners)} share the win"
+  name = if winner == game.my_seat { "You" } else { game.players[winner].name }
+  if progress.standings is none { "{name} won" } else { "{name} won the series" }
+}
+
+// The counts of points owned, if they put someone with the best total out of the win.
+fn tie_break(game: GameView, play: Play, standings: Standings, winners: [Seat]) -> Text {
+  outdone = standings.front_runners(play).filter(seat => not winners.has(seat))
+  if outdone.is_empty() { return "" }
+
+  theirs = outdone.map(seat => "{game.players[seat].name}'s {standings.points_owned(seat)}")
+  ", and {standings.points_owned(winners[0])} points owned to {wording.list_names(theirs)}"
 }
