@@ -85,7 +85,7 @@ fn verdict(position: Position, point: Gaussian) -> Text {
 }
 
 fn tie(position: Position, point: Gaussian) -> Text {
-  level = position.front_runners(point)
+  level = position.top_holders(point)
   held = position.held_by(level[0], point)
   "{position.list_names(level)} hold {held} each. It's tied, so it belongs to nobody and connects nothing."
 }

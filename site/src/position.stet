@@ -59,7 +59,7 @@ pub fn Position.held_by(self, seat: Seat, point: Gaussian) -> Int {
 }
 
 // The players who hold the most of a point's factors, if anyone holds one.
-pub fn Position.front_runners(self, point: Gaussian) -> List<Seat> {
+pub fn Position.top_holders(self, point: Gaussian) -> List<Seat> {
   most = @seats().map(seat => @held_by(seat, point)).max() else 0
   @seats().filter(seat => most > 0 and @held_by(seat, point) == most)
 }
@@ -79,7 +79,7 @@ pub fn Position.standing(self, point: Gaussian) -> Standing {
     return if @board.is_wild(point) { :wild } else { :free }
   }
 
-  if @front_runners(point).is_empty() { :unclaimed } else { :tied }
+  if @top_holders(point).is_empty() { :unclaimed } else { :tied }
 }
 
 pub fn Position.list_names(self, seats: [Seat]) -> Text {

@@ -40,33 +40,37 @@ pub view History(play: Play, shown: Snapshot, edit replayed: Replay?) {
 
   <section>
     <h2>"Claims " <small class="muted">"Choose one to look back."</small></h2>
-    if @played.size > 1 {
-      <tabs.Tabs
-        id="rounds"
-        aria-label="Rounds"
-        items={@played}
-        selected={shown.round}
-        on.select={show(value, play.claims_in(value).size)}
-      >
-        view label(other) { "Round {other + 1}" }
-      </tabs.Tabs>
-      <tabs.Panel id="rounds">
-        <Claims
-          claims={@claims}
-          names={shown.position.names}
-          replayed={@replayed?.count}
-          on.choose={show(shown.round, value)}
-        />
-      </tabs.Panel>
-    } else {
+    <RoundTabs
+      played={@played}
+      selected={shown.round}
+      on.select={show(value, play.claims_in(value).size)}
+    >
       <Claims
         claims={@claims}
         names={shown.position.names}
         replayed={@replayed?.count}
         on.choose={show(shown.round, value)}
       />
-    }
+    </RoundTabs>
   </section>
+}
+
+// `children` are the selected round's. One round alone needs no tabs.
+view RoundTabs(played: [Int], selected: Int, children: view(), on.select: Int) {
+  if played.size > 1 {
+    <tabs.Tabs
+      id="rounds"
+      aria-label="Rounds"
+      items={played}
+      selected={selected}
+      on.select={on.select(value)}
+    >
+      view label(round) { "Round {round + 1}" }
+    </tabs.Tabs>
+    <tabs.Panel id="rounds">children()</tabs.Panel>
+  } else {
+    children()
+  }
 }
 
 // `replayed` and `on.choose` go by a claim's number, from 1.
