@@ -4,7 +4,7 @@ import server/scenarios { TestClient, anonymous, wait }
 import server/two_worlds
 import ../share/computers { Computer }
 import ./account { joined, signed_in }
-import ./helpers { claim_point, claiming, open_table, small_board, start_game }
+import ./helpers { claim_point, claiming, new_table, open_table, small_board, start_game }
 import ./main { play }
 import ./people { invited }
 import ./roles { Role }
@@ -49,8 +49,7 @@ test "nobody else can tell what's played in a private game, even an admin" with 
   set_time_limit(5m)
   two_worlds.run(play, worlds => {
     (ann, bo) = (joined("ann"), joined("bo"))
-    id = ann.send(Server.hosting.create("Secret", small_board, :single))
-    ann.send(Server.hosting.seat(id, :computer(:germain)))
+    id = new_table(ann, [:computer(:germain)], title: "Secret")
     start_game(ann, id)
     _ = worlds.secretly_either(
       owner: ann,
@@ -101,16 +100,14 @@ fn set_up_users(name: Str) -> Customer {
   expect signed_out.post("/_calls/sign_out", "").status() == 204
   ((clerk, _), (leaver, leaver_id)) =
     (invited("clerk-{name}", :staff), invited("left-{name}", :staff))
-  id = user.send(Server.hosting.create("{name}'s game", small_board, :single))
+  id = new_table(user, title: "{name}'s game")
   seat_guests(user, id, leaver_id)
-  started = user.send(Server.hosting.create("{name}'s match", small_board, :single))
+  started = new_table(user, title: "{name}'s match")
   seat_guests(user, started, leaver_id)
   leaver.send(Server.hosting.accept(started))
   start_game(user, started)
   claim_point(user, started, 1, 1)
-  user.send(
-    Server.hosting.delete(user.send(Server.hosting.create("Mistake", small_board, :single)))
-  )
+  user.send(Server.hosting.delete(new_table(user, title: "Mistake")))
   finished = user.send(Server.hosting.practice(:fermat))
   user.send(Server.playing.resign(finished))
   stall_a_game(user, name, leaver, leaver_id)
@@ -137,8 +134,7 @@ fn set_up_search(name: Str) -> Customer {
   guest.send(Server.hosting.leave(id))
 
   // The search can't replay a leaver's acceptance, so it needs a start that waits for this guest.
-  accepted = host.send(Server.hosting.create("{name}'s invitation", small_board, :series))
-  host.send(Server.hosting.seat(accepted, :member(guest_id)))
+  accepted = new_table(host, [:member(guest_id)], title: "{name}'s invitation", format: :series)
   guest.send(Server.hosting.accept(accepted))
   start_game(host, accepted)
   claim_point(host, accepted, 1, 1)
@@ -157,12 +153,8 @@ fn set_up_search(name: Str) -> Customer {
 
 // Drops a guest who is idle, and leaves another game in which they could be.
 fn stall_a_game(host: TestClient, name: Str, guest: TestClient, guest_id: Str) {
-  ids = List.filled_by(
-    2,
-    _ => host.send(Server.hosting.create("{name}'s wait", small_board, :single)),
-  )
+  ids = List.filled_by(2, _ => new_table(host, [:member(guest_id)], title: "{name}'s wait"))
   for id in ids {
-    host.send(Server.hosting.seat(id, :member(guest_id)))
     guest.send(Server.hosting.accept(id))
     start_game(host, id)
     claim_point(host, id, 1, 1)
@@ -183,8 +175,7 @@ fn seat_guests(host: TestClient, id: Str, guest_id: Str) {
 
 // Makes the calls that two_worlds can't make up by itself.
 fn play_alone(member: TestClient) {
-  id = member.send(Server.hosting.create("Practice", small_board, :single))
-  member.send(Server.hosting.seat(id, :computer(:fermat)))
+  id = new_table(member, [:computer(:fermat)], title: "Practice")
   member.send(Server.hosting.reorder(id, :computer(:fermat), none))
   member.send(Server.hosting.unseat(id, :computer(:gauss)))
   start_game(member, id)

@@ -2,7 +2,7 @@
 import tasks
 import server/scenarios { TestClient, becomes_true }
 import ./account { joined, signed_in }
-import ./helpers { names_at, open_table, play_at, shown, small_board, start_game }
+import ./helpers { names_at, new_table, open_table, play_at, shown, start_game }
 import ./hosting
 import ./main { play }
 import ./people
@@ -26,7 +26,7 @@ test "a new table is set to Off, and whoever may see it sees what its host choos
 test "a stranger who changes a private table's setting is answered as if it weren't there" {
   play(() => {
     (ann, eve) = (joined("ann"), joined("eve"))
-    id = ann.send(Server.hosting.create("Friday", small_board, :single))
+    id = new_table(ann)
     ann.send(Server.hosting.set_auto_start(id, 2))
     if_there = eve.post_call(Server.hosting.set_auto_start(id, none))
     expect shown(ann, id).auto_start == 2
@@ -115,7 +115,7 @@ test "it goes by the seats and the setting as they are now, and only the host ch
 test "seating a computer starts it, its rematch is set to Off, and a host can start that by hand" {
   play(() => {
     ann = joined("ann")
-    id = ann.send(Server.hosting.create("Friday", small_board, :single))
+    id = new_table(ann)
     ann.send(Server.hosting.set_auto_start(id, 2))
     ann.send(Server.hosting.seat(id, :computer(:fermat)))
     expect play_at(ann, id).turn() == 0

@@ -1,8 +1,7 @@
 import server/scenarios { becomes_true, kill, start, wait }
 import ./account { joined }
-import ./helpers { claim_count, claim_point, open_table, shown, start_game }
+import ./helpers { claim_count, claim_point, new_table, shown, start_game }
 import ./main { play }
-import ./hosting
 import ./playing
 
 with scenarios
@@ -10,8 +9,7 @@ with scenarios
 test "a computer answers after a moment, even across a restart, and then waits" {
   play(() => {
     ann = joined("ann")
-    id = open_table(ann, [])
-    ann.send(Server.hosting.seat(id, :computer(:germain)))
+    id = new_table(ann, [:computer(:germain)], is_open: true)
     start_game(ann, id)
     claim_point(ann, id, 4, 1)
     expect claim_point(ann, id, 3, 0) fails e and e.message == "It isn't your turn."
@@ -26,9 +24,7 @@ test "a computer answers after a moment, even across a restart, and then waits" 
 test "computers finish a game by themselves once its only person resigns" {
   play(() => {
     ann = joined("ann")
-    id = open_table(ann, [])
-    ann.send(Server.hosting.seat(id, :computer(:fermat)))
-    ann.send(Server.hosting.seat(id, :computer(:gauss)))
+    id = new_table(ann, [:computer(:fermat), :computer(:gauss)], is_open: true)
     start_game(ann, id)
     ann.send(Server.playing.resign(id))
     expect becomes_true(30s, () => claim_count(ann, id) == 8)

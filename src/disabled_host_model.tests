@@ -5,11 +5,10 @@ import server/scenarios { TestClient, kill, start }
 import ./account { signed_in }
 import ./game { Player }
 import ./games { GameView }
-import ./helpers { shown, start_game }
+import ./helpers { later_table, shown, start_game }
 import ./hosting
 import ./lobby
 import ./main
-import ./open_games_screen { table_of }
 import ./people
 import ./people { invited }
 
@@ -40,9 +39,8 @@ test "a host's being disabled hides just their open games and invitations, and c
     var rng = random.new(seed), unanswered = List<Text>()
     for i in 0..count {
       (host, stage) = (hosts[i % 3].0, Stage.all[rng.below(Stage.all.size)])
-      id = table_of(host, "{i}", 1, is_open: rng.below(4) > 0)
       guest: Player = if stage is :table | :started { :computer(:fermat) } else { :member(ann_id) }
-      host.send(Server.hosting.seat(id, guest))
+      id = later_table(host, "{i}", [guest], is_open: rng.below(4) > 0)
       if stage is :invited { unanswered.push(id) }
       if stage is :accepted | :playing { ann.send(Server.hosting.accept(id)) }
       if stage is :started | :playing { start_game(host, id) }

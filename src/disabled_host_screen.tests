@@ -3,10 +3,9 @@ import test_tabs { css }
 import server/scenarios { becomes_true, wait }
 import ./account { joined, signed_in }
 import ./board_screen { cell }
-import ./helpers { names_at, start_game }
+import ./helpers { later_table, names_at, new_table, start_game }
 import ./hosting
 import ./main { play }
-import ./open_games_screen { table_of }
 import ./people
 import ./people { invited }
 
@@ -25,9 +24,9 @@ fn twelve_newest(host: Str, count: Int) -> List<Text> {
 test "a disabled host's tables and invitation leave an open first screen at once, and come back" {
   play(() => {
     ((ann, ann_id), (bo, bo_id), cy) = (invited("ann"), invited("bo"), joined("cy"))
-    for i in 1..=13 { _ = table_of(cy, "Cy {i}", 1) }
-    for i in 1..=19 { _ = table_of(bo, "Bo {i}", 1) }
-    bo.send(Server.hosting.seat(table_of(bo, "Bo 20", 1, is_open: false), :member(ann_id)))
+    for i in 1..=13 { _ = later_table(cy, "Cy {i}") }
+    for i in 1..=19 { _ = later_table(bo, "Bo {i}") }
+    _ = later_table(bo, "Bo 20", [:member(ann_id)], is_open: false)
     tab = ann.open_tab("/")
     expect tab.is_visible("Invitation from bo")
 
@@ -48,7 +47,7 @@ test "a disabled host's tables and invitation leave an open first screen at once
 test "a disabled host's games go on for those who have a seat, and can be watched by their links" {
   play(() => {
     (ann, (bo, bo_id), di) = (joined("ann"), invited("bo"), joined("di"))
-    (table, game) = (table_of(bo, "Table", 1), table_of(bo, "Game", 1))
+    (table, game) = (later_table(bo, "Table"), later_table(bo, "Game"))
     for id in [table, game] { di.send(Server.hosting.sit_down(id)) }
     bo.send(Server.hosting.reorder(game, :member(bo_id), none))
     start_game(bo, game)
@@ -79,8 +78,7 @@ test "a disabled host's games go on for those who have a seat, and can be watche
 test "a disabled host's invitation can be accepted by its link, and is then on the first screen" {
   play(() => {
     ((bo, bo_id), (cy, cy_id)) = (invited("bo"), invited("cy"))
-    id = table_of(bo, "Private", 1, is_open: false)
-    bo.send(Server.hosting.seat(id, :member(cy_id)))
+    id = new_table(bo, [:member(cy_id)])
     set_disabled(bo_id, true)
     tab = cy.open_tab("/")
     expect tab.has_text(css("main"), "You have no games going.") and tab.count(css(".game")) == 0

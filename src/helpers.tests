@@ -1,9 +1,10 @@
 // What the scenes about games share.
 import calls { ExportCall, Seen }
-import server/scenarios { TestClient }
+import server/scenarios { TestClient, wait }
 import ../share/board { Board }
 import ../share/gaussian { Gaussian }
 import ../share/play { Format, Play }
+import ./game { Player, Title }
 import ./games { GameView }
 import ./hosting
 import ./playing
@@ -17,17 +18,45 @@ pub fn names_at(member: TestClient, id: Str) -> List<Text> {
   shown(member, id).players.map(seated => seated.name)
 }
 
-// Sets up an open table, at which the guests then sit down in order. Returns its id.
+// Sets up a table and returns its id. The host has the first seat, and gives the next to `seated`.
+// The members among those have yet to accept.
+pub fn new_table(
+  host: TestClient,
+  seated: [Player] = [],
+  title: Str = "Friday",
+  board: Board = small_board,
+  format: Format = :single,
+  is_open: Bool = false,
+) -> Text {
+  id = host.send(Server.hosting.create(Title(title), board, format))
+  if is_open { host.send(Server.hosting.set_open(id, true)) }
+  for player in seated { host.send(Server.hosting.seat(id, player)) }
+  id
+}
+
+// An open one, at which the guests then sit down in order.
 pub fn open_table(
   host: TestClient,
   guests: [TestClient],
+  title: Str = "Friday",
   board: Board = small_board,
   format: Format = :single,
 ) -> Text {
-  id = host.send(Server.hosting.create("Friday", board, format))
-  host.send(Server.hosting.set_open(id, true))
+  id = new_table(host, title: title, board: board, format: format, is_open: true)
   for guest in guests { guest.send(Server.hosting.sit_down(id)) }
   id
+}
+
+// The open games are listed by when they were set up. A test of that order leaves a second between
+// its tables, so as not to depend on how a tie falls.
+pub fn later_table(
+  host: TestClient,
+  title: Str,
+  seated: [Player] = [],
+  is_open: Bool = true,
+) -> Text {
+  wait(1s)
+  new_table(host, seated, title: title, is_open: is_open)
 }
 
 pub fn start_game(host: TestClient, id: Str) {
@@ -35,7 +64,7 @@ pub fn start_game(host: TestClient, id: Str) {
 }
 
 pub fn started_game(host: TestClient, guests: [TestClient], board: Board = small_board) -> Text {
-  id = open_table(host, guests, board)
+  id = open_table(host, guests, board: board)
   start_game(host, id)
   id
 }

@@ -2,7 +2,7 @@
 import test_tabs { css }
 import server/scenarios { becomes_true, wait }
 import ./account { joined }
-import ./helpers { claim_point, open_table, small_board, started_game }
+import ./helpers { claim_point, new_table, open_table, started_game }
 import ./hosting
 import ./main { play }
 import ./people { invited }
@@ -40,8 +40,7 @@ test "games that wait for the member come first, and each shows its scores and i
 test "an invitation is among the games that wait for the member, until they accept it" {
   play(() => {
     (ann, (bo, bo_id)) = (joined("ann"), invited("bo"))
-    id = ann.send(Server.hosting.create("Private", small_board, :single))
-    ann.send(Server.hosting.seat(id, :member(bo_id)))
+    id = new_table(ann, [:member(bo_id)], title: "Private")
     running = started_game(ann, [copy bo])
     (tab, standings) = (bo.open_tab("/"), css("#unfinished .standing"))
     expect tab.texts(standings) == ["Invitation from ann", "ann's turn"]

@@ -1,7 +1,9 @@
 import tasks
 import server/scenarios { TestClient, wait }
 import ./account { joined }
-import ./helpers { claim_point, names_at, open_table, shown, small_board, start_game, started_game }
+import ./helpers {
+  claim_point, names_at, new_table, open_table, shown, small_board, start_game, started_game,
+}
 import ./main { play }
 import ./people { invited }
 import ./playing
@@ -12,7 +14,7 @@ with scenarios
 test "a host seats people and computers, orders them, and starts the game" {
   play(() => {
     (ann, (bo, bo_id)) = (joined("ann"), invited("bo"))
-    id = ann.send(Server.hosting.create("Friday", small_board, :single))
+    id = new_table(ann)
     expect start_game(ann, id) fails e and e.message == "Seat at least two players."
 
     for player in [Player.member(bo_id), :computer(:gauss), :member(bo_id), :computer(:fermat)] {
@@ -62,7 +64,7 @@ test "only the host arranges a table, and only until it starts" {
 test "a private table is hidden from a stranger, and from a player who has left" {
   play(() => {
     (ann, (bo, bo_id)) = (joined("ann"), invited("bo"))
-    id = ann.send(Server.hosting.create("Friday", small_board, :single))
+    id = new_table(ann)
     expect bo.send(Server.hosting.sit_down(id)) fails e and e.kind is :not_found
     ann.send(Server.hosting.seat(id, :member(bo_id)))
     bo.send(Server.hosting.leave(id))
@@ -130,8 +132,7 @@ const daily_refusal =
 test "a member whose games ended a hundred times in a day sets up no more, but plays on" {
   play(() => {
     (ann, di) = (joined("ann"), joined("di"))
-    table = open_table(di, [])
-    di.send(Server.hosting.seat(table, :computer(:fermat)))
+    table = new_table(di, [:computer(:fermat)], is_open: true)
 
     wait(1h)
     var ended = List<Text>()
@@ -188,7 +189,7 @@ test "a rematch has the first game's board, and is only open if that was" {
   play(() => {
     (ann, bo, cy) = (joined("ann"), joined("bo"), joined("cy"))
     board = Board { shape: :disc, reach: 6, has_wild_prime: true }
-    id = open_table(ann, [copy bo], board)
+    id = open_table(ann, [copy bo], board: board)
     ann.send(Server.hosting.set_open(id, is_open))
     start_game(ann, id)
     ann.send(Server.playing.resign(id))
@@ -235,8 +236,7 @@ test "a rematch is only for a finished game's own players" {
 test "a host can't start a game with a member who was never asked" {
   play(() => {
     (ann, (bo, bo_id)) = (joined("ann"), invited("bo"))
-    id = ann.send(Server.hosting.create("Friday", small_board, :single))
-    ann.send(Server.hosting.seat(id, :member(bo_id)))
+    id = new_table(ann, [:member(bo_id)])
     expect start_game(ann, id) fails e and e.message == "Waiting for bo to accept a seat."
     expect shown(bo, id).play is none
   })

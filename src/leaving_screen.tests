@@ -2,7 +2,7 @@
 import test_tabs { BoundingBox, BrowserTab, css, role }
 import server/scenarios { becomes_true, wait }
 import ./account { joined }
-import ./helpers { names_at, open_table, shown, small_board, start_game }
+import ./helpers { names_at, new_table, open_table, shown, start_game }
 import ./hosting
 import ./main { play }
 import ./people { invited }
@@ -20,8 +20,7 @@ fn tap_at(tab: BrowserTab, spot: BoundingBox) {
 test "a second tap on 'Accept the seat' keeps the seat, and leaving has to be confirmed" {
   play(() => {
     (ann, (bo, bo_id)) = (joined("ann"), invited("bo"))
-    id = ann.send(Server.hosting.create("Private", small_board, :series))
-    ann.send(Server.hosting.seat(id, :member(bo_id)))
+    id = new_table(ann, [:member(bo_id)], format: :series)
     tab = bo.open_tab("/games/{id}")
     tab.resize(390, 800)
     spot = tab.bounding_box("Accept the seat")
@@ -59,12 +58,10 @@ type WayIn = private_invitation | open_invitation | free_seat | last_acceptance
 test "however a guest got their seat, no one press of any button loses it" {
   set_time_limit(2m)
   (way_in, is_series) = (each(WayIn.all), each(true, false))
+  is_open = way_in is :open_invitation | :free_seat
   play(() => {
     (ann, (bo, bo_id)) = (joined("ann"), invited("bo"))
-    id = ann.send(
-      Server.hosting.create("Friday", small_board, if is_series { :series } else { :single })
-    )
-    ann.send(Server.hosting.set_open(id, way_in is :open_invitation | :free_seat))
+    id = new_table(ann, format: if is_series { :series } else { :single }, is_open: is_open)
     if way_in is not :free_seat { ann.send(Server.hosting.seat(id, :member(bo_id))) }
     if way_in is :last_acceptance { ann.send(Server.hosting.set_auto_start(id, 2)) }
     tab = bo.open_tab("/games/{id}")

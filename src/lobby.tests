@@ -1,7 +1,7 @@
 import unicode
 import server/scenarios { TestClient, wait }
 import ./account { UserName, joined, signed_in }
-import ./helpers { open_table, small_board, started_game }
+import ./helpers { new_table, open_table, started_game }
 import ./main { play }
 import ./people { invited }
 import ./hosting
@@ -14,7 +14,7 @@ fn ids(listed: [GameView]) -> List<Text> { listed.map(game => game.id) }
 test "each game is in the right list for each person" {
   play(() => {
     (ann, bo, cy) = (joined("ann"), joined("bo"), joined("cy"))
-    private = ann.send(Server.hosting.create("Private", small_board, :single))
+    private = new_table(ann)
     ann.send(Server.hosting.leave(private))
     (running, over) = (started_game(ann, [copy bo]), started_game(ann, [copy bo]))
     bo.send(Server.playing.resign(over))
@@ -100,7 +100,7 @@ test "a member is offered before the copies of their name that an earlier releas
 test "a stranger who searches at a private table is answered as if it weren't there" {
   play(() => {
     (ann, bo) = (joined("ann"), joined("bo"))
-    id = ann.send(Server.hosting.create("Private", small_board, :single))
+    id = new_table(ann)
     searching = Server.lobby.find_members(id, each("", "ann", "a".repeat(501)))
     if_there = bo.post_call(searching)
     ann.send(Server.hosting.delete(id))

@@ -2,8 +2,7 @@
 import test_tabs { css }
 import server/scenarios
 import ./account { UserName, joined, joined_as, signed_in }
-import ./helpers { shown, small_board }
-import ./hosting
+import ./helpers { new_table, shown }
 import ./main { play }
 import ./people
 
@@ -36,7 +35,7 @@ test "nobody copies a name with a blank or an unusual space, so Enter seats the 
       "\u{2800}",
     ])
 
-    id = host.send(Server.hosting.create("Private", small_board, :single))
+    id = new_table(host)
     tab = host.open_tab("/games/{id}")
     tab.type("Seat a member", "Ann")
     expect tab.texts(css(offered)) == ["Ann Lee"]
@@ -77,7 +76,7 @@ test "ordinary names in any alphabet can still join, and each is offered first f
     join_all(names, "newcomer")
 
     host = joined("host")
-    id = host.send(Server.hosting.create("Private", small_board, :single))
+    id = new_table(host)
     tab = host.open_tab("/games/{id}")
     for name in names {
       tab.type("Seat a member", name)

@@ -4,8 +4,8 @@ import test_tabs { css }
 import server/scenarios { TestClient, becomes_true, wait }
 import ../share/computers { Computer }
 import ./account { joined }
-import ./game { Title }
-import ./helpers { claim_point, small_board, start_game }
+import ./game { Player }
+import ./helpers { claim_point, later_table, start_game }
 import ./hosting
 import ./main { play }
 import ./playing
@@ -14,28 +14,18 @@ with scenarios, test_tabs
 
 const titles = "#open h3"
 
-// The host has the first seat, and computers have the others that are taken.
-pub fn table_of(host: TestClient, title: Str, seats_taken: Int, is_open: Bool = true) -> Text {
-  wait(1s)
-  id = host.send(
-    Server.hosting.create(Title.of(title) else panic("that's short"), small_board, :single)
-  )
-  host.send(Server.hosting.set_open(id, is_open))
-  for computer in Computer.all[..seats_taken - 1] {
-    host.send(Server.hosting.seat(id, :computer(computer)))
-  }
-
-  id
+fn computers(count: Int) -> List<Player> {
+  Computer.all[..count].map(computer => Player.computer(computer))
 }
 
 test "tables with a free seat come before twelve games that started later" {
   play(() => {
     (ann, bo, cy) = (joined("ann"), joined("bo"), joined("cy"))
-    _ = table_of(cy, "Cy's", 1)
-    _ = table_of(bo, "Bo's", 2)
-    _ = table_of(bo, "Private", 1, is_open: false)
-    start_game(ann, table_of(ann, "Private", 2, is_open: false))
-    ids = List.filled_by(12, i => table_of(ann, "{i + 1}", 2))
+    _ = later_table(cy, "Cy's")
+    _ = later_table(bo, "Bo's", computers(1))
+    _ = later_table(bo, "Private", is_open: false)
+    start_game(ann, later_table(ann, "Private", computers(1), is_open: false))
+    ids = List.filled_by(12, i => later_table(ann, "{i + 1}", computers(1)))
     for id in ids { start_game(ann, id) }
     claim_point(ann, ids[0], 1, 1)
 
@@ -50,7 +40,7 @@ test "tables with a free seat come before twelve games that started later" {
 test "a later page whose games have gone still leads back to the first" {
   play(() => {
     ann = joined("ann")
-    ids = List.filled_by(13, i => table_of(ann, "{i}", 1))
+    ids = List.filled_by(13, i => later_table(ann, "{i}"))
     tab = joined("di").open_tab("/")
     tab.click("More open games")
     expect tab.texts(css(titles)) == ["0"]
@@ -71,13 +61,13 @@ test "the pages have every open game once, with the free seats first, however ma
     var to_start = List<(Int, Text)>()
     for i in 0..count {
       (host, fate) = (hosts[i % 3], Fate.all[rng.below(Fate.all.size)])
-      seats_taken = match fate {
-        :full | :freed => 4
-        :started | :finished => 2
-        else => rng.between(1, 3)
+      rival_count = match fate {
+        :full | :freed => 3
+        :started | :finished => 1
+        else => rng.between(0, 2)
       }
 
-      id = table_of(host, "{i}", seats_taken, is_open: fate != :private)
+      id = later_table(host, "{i}", computers(rival_count), is_open: fate != :private)
       match fate {
         :waiting => with_room.push("{i}")
         :full => others.push("{i}")

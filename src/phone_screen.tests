@@ -5,7 +5,7 @@ import ../share/board { Board }
 import ./account { joined }
 import ./game { Title }
 import ./helpers {
-  claim_point, in_order, open_table, small_board, start_game, started_series, take_turns,
+  claim_point, in_order, new_table, open_table, start_game, started_series, take_turns,
 }
 import ./hosting
 import ./main { play }
@@ -29,8 +29,7 @@ fn fits(tab: BrowserTab, width: Int) -> Bool {
 test "a game that's named with 60 Ws fits on the first screen, at its table, and once it starts" {
   play(() => {
     (ann, title) = (joined("ann"), longest_title("W"))
-    id = ann.send(Server.hosting.create(title, small_board, :single))
-    ann.send(Server.hosting.seat(id, :computer(:fermat)))
+    id = new_table(ann, [:computer(:fermat)], title: title)
     tab = ann.open_tab("/")
     tab.resize(390, 800)
     expect tab.texts(css("h3")) == [title] and fits(tab, 390)
@@ -60,11 +59,13 @@ test "the longest names of games and members fit at every stage, for everyone wh
   title = longest_title(piece)
   play(() => {
     (host, (guest, guest_id)) = (joined("W".repeat(30)), invited("m".repeat(30)))
-    id = host.send(
-      Server.hosting.create(title, small_board, if is_series { :series } else { :single })
+    id = new_table(
+      host,
+      [:member(guest_id)],
+      title: title,
+      format: if is_series { :series } else { :single },
+      is_open: true,
     )
-    host.send(Server.hosting.set_open(id, true))
-    host.send(Server.hosting.seat(id, :member(guest_id)))
     host.send(Server.hosting.set_auto_start(id, 4))
     tabs = [host.open_tab("/"), guest.open_tab("/"), joined("cy").open_tab("/")]
     expect_all_to_fit(tabs, id)
@@ -112,7 +113,12 @@ test "so do the standings of a whole series on the largest board" {
   set_time_limit(2m)
   play(() => {
     players = ["W", "M", "G", "Q"].map(letter => joined(letter.repeat(30)))
-    id = open_table(players[0], players[1..], Board { shape: :square, reach: 9 }, :series)
+    id = open_table(
+      players[0],
+      players[1..],
+      board: Board { shape: :square, reach: 9 },
+      format: :series,
+    )
     start_game(players[0], id)
     take_turns(players, id, List.filled_by(4 * 27, turn => turn % 27))
     tab = players[0].open_tab("/games/{id}")
@@ -135,9 +141,7 @@ test "four players' scores and totals can be read at the top, with no scrolling"
   title = each(Title("Friday"), longest_title("W"))
   play(() => {
     players = ["W", "M", "G", "Q"].map(letter => joined(letter.repeat(30)))
-    id = players[0].send(Server.hosting.create(title, small_board, :series))
-    players[0].send(Server.hosting.set_open(id, true))
-    for guest in players[1..] { guest.send(Server.hosting.sit_down(id)) }
+    id = open_table(players[0], players[1..], title: title, format: :series)
     start_game(players[0], id)
     take_turns(players, id, in_order)
     tab = players[0].open_tab("/games/{id}")

@@ -3,7 +3,7 @@ import tasks
 import server/scenarios { TestClient }
 import ./account { joined, signed_in }
 import ./game { Player }
-import ./helpers { names_at, open_table, shown, small_board, start_game }
+import ./helpers { names_at, new_table, open_table, shown, start_game }
 import ./hosting
 import ./main { play }
 import ./people
@@ -12,12 +12,6 @@ import ./playing
 
 with scenarios
 
-fn table_with(host: TestClient, players: [Player]) -> Text {
-  id = host.send(Server.hosting.create("Friday", small_board, :single))
-  for player in players { host.send(Server.hosting.seat(id, player)) }
-  id
-}
-
 fn expect_to_wait(host: TestClient, id: Str, names: Str) {
   expect start_game(host, id) fails e and e.message == "Waiting for {names} to accept a seat."
 }
@@ -25,7 +19,7 @@ fn expect_to_wait(host: TestClient, id: Str, names: Str) {
 test "a start is refused until all have accepted, and names those who haven't" {
   play(() => {
     (ann, (bo, bo_id), (cy, cy_id)) = (joined("ann"), invited("bo"), invited("cy"))
-    id = table_with(ann, [:member(bo_id), :member(cy_id), :computer(:gauss)])
+    id = new_table(ann, [:member(bo_id), :member(cy_id), :computer(:gauss)])
     expect_to_wait(ann, id, "bo and cy")
     bo.send(Server.hosting.accept(id))
     expect_to_wait(ann, id, "cy")
@@ -40,7 +34,7 @@ test "a start is refused until all have accepted, and names those who haven't" {
 test "a member who is unseated and seated again has to accept again" {
   play(() => {
     (ann, (bo, bo_id)) = (joined("ann"), invited("bo"))
-    id = table_with(ann, [:member(bo_id)])
+    id = new_table(ann, [:member(bo_id)])
     bo.send(Server.hosting.accept(id))
     ann.send(Server.hosting.unseat(id, :member(bo_id)))
     ann.send(Server.hosting.seat(id, :member(bo_id)))
@@ -53,7 +47,7 @@ test "a member who is unseated and seated again has to accept again" {
 test "a stranger who accepts a seat at a private table is answered as if it weren't there" {
   play(() => {
     (ann, di) = (joined("ann"), joined("di"))
-    id = table_with(ann, [])
+    id = new_table(ann)
     if_there = di.post_call(Server.hosting.accept(id))
     ann.send(Server.hosting.delete(id))
     if_missing = di.post_call(Server.hosting.accept(id))
@@ -75,7 +69,7 @@ test "a member who takes a free seat has accepted it" {
 test "a rematch waits for the others to accept, and is still the only one once it has started" {
   play(() => {
     (ann, (bo, bo_id)) = (joined("ann"), invited("bo"))
-    first = table_with(ann, [:member(bo_id), :computer(:germain)])
+    first = new_table(ann, [:member(bo_id), :computer(:germain)])
     bo.send(Server.hosting.accept(first))
     start_game(ann, first)
     for player in [copy ann, copy bo] { player.send(Server.playing.resign(first)) }
@@ -104,7 +98,7 @@ test "a member who can't sign in isn't dealt into a rematch, though they accepte
 test "an acceptance outlasts its member being disabled" {
   play(() => {
     (ann, (bo, bo_id)) = (joined("ann"), invited("bo"))
-    id = table_with(ann, [:member(bo_id)])
+    id = new_table(ann, [:member(bo_id)])
     bo.send(Server.hosting.accept(id))
     signed_in("admin").send(Server.people.set_disabled(bo_id, true))
     start_game(ann, id)
@@ -153,7 +147,7 @@ test "two guests accept as the host unseats one, and only the other's acceptance
   play(() => {
     simulate(only: [], () => {
       (ann, (bo, bo_id), (cy, cy_id)) = (joined("ann"), invited("bo"), invited("cy"))
-      id = table_with(ann, [:member(bo_id), :member(cy_id)])
+      id = new_table(ann, [:member(bo_id), :member(cy_id)])
       racers = [
         bo.new_call(Server.hosting.accept(id)),
         cy.new_call(Server.hosting.accept(id)),

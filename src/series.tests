@@ -3,7 +3,7 @@ import tasks
 import server/scenarios { TestClient, becomes_true, kill, start, wait }
 import ./account { joined }
 import ./helpers {
-  claim_point, claiming, in_order, names_at, open_table, play_at, shown, small_board, start_game,
+  claim_point, claiming, in_order, names_at, new_table, open_table, play_at, shown, start_game,
   started_series, take_turns,
 }
 import ./hosting
@@ -134,13 +134,6 @@ fn times_listed(member: TestClient, id: Str) -> (Int, Int) {
   (member.send(Server.lobby.unfinished()).count(game => game.id == id), finished)
 }
 
-fn private_series_with_fermat(host: TestClient) -> Text {
-  id = host.send(Server.hosting.create("Private", small_board, :series))
-  host.send(Server.hosting.seat(id, :computer(:fermat)))
-  start_game(host, id)
-  id
-}
-
 // Makes the first seat's four claims of a round, and waits for the computer's between them.
 fn play_a_round_alone(member: TestClient, id: Str) {
   for _ in 0..4 {
@@ -153,7 +146,8 @@ fn play_a_round_alone(member: TestClient, id: Str) {
 test "the daily limit doesn't hold up a round that a computer opens, and a series is listed once" {
   play(() => {
     di = joined("di")
-    id = private_series_with_fermat(di)
+    id = new_table(di, [:computer(:fermat)], format: :series)
+    start_game(di, id)
     for _ in 0..100 {
       practice = di.send(Server.hosting.practice(:fermat))
       expect shown(di, practice).format is :single
@@ -205,7 +199,9 @@ fn answers_to(stranger: TestClient, id: Str) -> List<Text> {
 test "a stranger is answered as if a private series weren't there, in every round" {
   play(() => {
     (di, eve) = (joined("di"), joined("eve"))
-    (id, if_missing) = (private_series_with_fermat(di), answers_to(eve, "missing"))
+    id = new_table(di, [:computer(:fermat)], format: :series)
+    start_game(di, id)
+    if_missing = answers_to(eve, "missing")
     for _ in 0..2 {
       expect answers_to(eve, id) == if_missing
       play_a_round_alone(di, id)
@@ -218,9 +214,7 @@ test "a stranger is answered as if a private series weren't there, in every roun
 test "computers finish a series by themselves once its only person resigns" {
   play(() => {
     ann = joined("ann")
-    id = open_table(ann, [], format: :series)
-    ann.send(Server.hosting.seat(id, :computer(:germain)))
-    ann.send(Server.hosting.seat(id, :computer(:gauss)))
+    id = new_table(ann, [:computer(:germain), :computer(:gauss)], format: :series, is_open: true)
     start_game(ann, id)
     ann.send(Server.playing.resign(id))
     wait(30s)

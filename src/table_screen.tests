@@ -2,7 +2,7 @@
 import test_tabs { css, open_tab }
 import server/scenarios { becomes_true, wait }
 import ./account { UserName, join_by_form, joined, signed_in }
-import ./helpers { names_at, open_table, shown, start_game }
+import ./helpers { names_at, new_table, open_table, shown, start_game }
 import ./main { play }
 import ./hosting
 import ./lobby
@@ -131,10 +131,7 @@ test "a host who types a member's whole name seats that member" {
 test "one guest accepts and another declines, while the host and a watcher see who hasn't" {
   play(() => {
     (ann, (bo, bo_id), (cy, cy_id)) = (joined("ann"), invited("bo"), invited("cy"))
-    id = open_table(ann, [])
-    ann.send(Server.hosting.seat(id, :member(bo_id)))
-    ann.send(Server.hosting.seat(id, :member(cy_id)))
-    ann.send(Server.hosting.seat(id, :computer(:gauss)))
+    id = new_table(ann, [:member(bo_id), :member(cy_id), :computer(:gauss)], is_open: true)
     (host, watcher) = (ann.open_tab("/games/{id}"), joined("di").open_tab("/games/{id}"))
     unanswered = css(".seat:has(.warning) strong")
     expect host.texts(unanswered) == ["bo", "cy"] and watcher.texts(unanswered) == ["bo", "cy"]
