@@ -2,7 +2,7 @@
 import tasks
 import server/scenarios { TestClient, becomes_true }
 import ./account { joined, signed_in }
-import ./helpers { names_at, new_table, open_table, play_at, shown, start_game }
+import ./helpers { expect_hidden, names_at, new_table, open_table, play_at, shown, start_game }
 import ./hosting
 import ./main { play }
 import ./people
@@ -28,12 +28,8 @@ test "a stranger who changes a private table's setting is answered as if it were
     (ann, eve) = (joined("ann"), joined("eve"))
     id = new_table(ann)
     ann.send(Server.hosting.set_auto_start(id, 2))
-    if_there = eve.post_call(Server.hosting.set_auto_start(id, none))
+    expect_hidden(eve, ann, id, game => Server.hosting.set_auto_start(game, none))
     expect shown(ann, id).auto_start == 2
-    ann.send(Server.hosting.delete(id))
-    if_missing = eve.post_call(Server.hosting.set_auto_start(id, none))
-    expect if_there.status() == 404 and if_missing.status() == 404
-    expect if_there.body == if_missing.body
   })
 }
 

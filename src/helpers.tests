@@ -76,6 +76,31 @@ pub fn started_series(players: [TestClient]) -> Text {
   id
 }
 
+// Ends a practice game at once, which counts toward the member's daily limit. Returns its id.
+pub fn start_and_resign(member: TestClient) -> Text {
+  id = member.send(Server.hosting.practice(:fermat))
+  member.send(Server.playing.resign(id))
+  id
+}
+
+// `request` makes a call about the game whose id it's given. The stranger has to get the same 404
+// for the host's game `id` as for a table that the host has deleted, and for one that never was.
+pub fn expect_hidden<T: Owned>(
+  stranger: TestClient,
+  host: TestClient,
+  id: Str,
+  request: fn(Str) -> ExportCall<T>,
+) {
+  deleted = new_table(host)
+  host.send(Server.hosting.delete(deleted))
+  if_there = stranger.post_call(request(id))
+  for missing in [deleted, "missing"] {
+    if_missing = stranger.post_call(request(missing))
+    expect if_there.status() == 404 and if_missing.status() == 404
+    expect if_there.body == if_missing.body
+  }
+}
+
 pub fn play_at(member: TestClient, id: Str) -> Play {
   shown(member, id).play else panic("it has started")
 }

@@ -2,7 +2,7 @@
 import test_tabs { css }
 import server/scenarios { becomes_true, wait }
 import ./account { joined }
-import ./helpers { claim_point, new_table, open_table, started_game }
+import ./helpers { claim_point, new_table, open_table, start_and_resign, started_game }
 import ./hosting
 import ./main { play }
 import ./people { invited }
@@ -61,9 +61,7 @@ test "an invitation is among the games that wait for the member, until they acce
 test "a member who has reached the daily limit is told why a practice game doesn't start" {
   play(() => {
     di = joined("di")
-    for _ in 0..100 {
-      di.send(Server.playing.resign(di.send(Server.hosting.practice(:fermat))))
-    }
+    for _ in 0..100 { _ = start_and_resign(di) }
 
     tab = di.open_tab("/")
     tab.click("Play Fermat")

@@ -2,7 +2,8 @@ import tasks
 import server/scenarios { TestClient, wait }
 import ./account { joined }
 import ./helpers {
-  claim_point, names_at, new_table, open_table, shown, small_board, start_game, started_game,
+  claim_point, names_at, new_table, open_table, shown, small_board, start_and_resign, start_game,
+  started_game,
 }
 import ./main { play }
 import ./people { invited }
@@ -118,12 +119,6 @@ test "neither a finished game nor someone else's counts toward the twenty" {
     expect ann.send(Server.hosting.rematch(ids[0])) fails e
       and e.message.contains("20 unfinished games")
   })
-}
-
-fn start_and_resign(member: TestClient) -> Text {
-  id = member.send(Server.hosting.practice(:fermat))
-  member.send(Server.playing.resign(id))
-  id
 }
 
 const daily_refusal =

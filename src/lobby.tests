@@ -1,7 +1,7 @@
 import unicode
 import server/scenarios { TestClient, wait }
 import ./account { UserName, joined, signed_in }
-import ./helpers { new_table, open_table, started_game }
+import ./helpers { expect_hidden, new_table, open_table, started_game }
 import ./main { play }
 import ./people { invited }
 import ./hosting
@@ -100,12 +100,7 @@ test "a member is offered before the copies of their name that an earlier releas
 test "a stranger who searches at a private table is answered as if it weren't there" {
   play(() => {
     (ann, bo) = (joined("ann"), joined("bo"))
-    id = new_table(ann)
-    searching = Server.lobby.find_members(id, each("", "ann", "a".repeat(501)))
-    if_there = bo.post_call(searching)
-    ann.send(Server.hosting.delete(id))
-    if_missing = bo.post_call(searching)
-    expect if_there.status() == 404 and if_missing.status() == 404
-    expect if_there.body == if_missing.body
+    text = each("", "ann", "a".repeat(501))
+    expect_hidden(bo, ann, new_table(ann), game => Server.lobby.find_members(game, text))
   })
 }

@@ -3,7 +3,7 @@ import tasks
 import server/scenarios { TestClient }
 import ./account { joined, signed_in }
 import ./game { Player }
-import ./helpers { names_at, new_table, open_table, shown, start_game }
+import ./helpers { expect_hidden, names_at, new_table, open_table, shown, start_game }
 import ./hosting
 import ./main { play }
 import ./people
@@ -47,12 +47,7 @@ test "a member who is unseated and seated again has to accept again" {
 test "a stranger who accepts a seat at a private table is answered as if it weren't there" {
   play(() => {
     (ann, di) = (joined("ann"), joined("di"))
-    id = new_table(ann)
-    if_there = di.post_call(Server.hosting.accept(id))
-    ann.send(Server.hosting.delete(id))
-    if_missing = di.post_call(Server.hosting.accept(id))
-    expect if_there.status() == 404 and if_missing.status() == 404
-    expect if_there.body == if_missing.body
+    expect_hidden(di, ann, new_table(ann), game => Server.hosting.accept(game))
   })
 }
 

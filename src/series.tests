@@ -3,8 +3,8 @@ import tasks
 import server/scenarios { TestClient, becomes_true, kill, start, wait }
 import ./account { joined }
 import ./helpers {
-  claim_point, claiming, in_order, names_at, new_table, open_table, play_at, shown, start_game,
-  started_series, take_turns,
+  claim_point, claiming, expect_hidden, in_order, names_at, new_table, open_table, play_at, shown,
+  start_and_resign, start_game, started_series, take_turns,
 }
 import ./hosting
 import ./lobby
@@ -148,12 +148,7 @@ test "the daily limit doesn't hold up a round that a computer opens, and a serie
     di = joined("di")
     id = new_table(di, [:computer(:fermat)], format: :series)
     start_game(di, id)
-    for _ in 0..100 {
-      practice = di.send(Server.hosting.practice(:fermat))
-      expect shown(di, practice).format is :single
-      di.send(Server.playing.resign(practice))
-    }
-
+    for _ in 0..100 { expect shown(di, start_and_resign(di)).format is :single }
     expect open_table(di, []) fails e and e.message.contains("the limit of 100")
     play_a_round_alone(di, id)
     wait(1m)
@@ -168,32 +163,24 @@ test "a series counts as one game toward each limit on hosting" {
   play(() => {
     players = [joined("ann"), joined("bo")]
     (ann, id) = (copy players[0], started_series(players))
-    for _ in 0..98 {
-      ann.send(Server.playing.resign(ann.send(Server.hosting.practice(:fermat))))
-    }
-
+    for _ in 0..98 { _ = start_and_resign(ann) }
     for _ in 0..19 { _ = open_table(ann, []) }
     take_turns(players, id, in_order)
     expect open_table(ann, []) fails e and e.message.contains("20 unfinished games")
     take_turns(players, id, in_order)
-    ann.send(Server.playing.resign(ann.send(Server.hosting.practice(:fermat))))
+    _ = start_and_resign(ann)
     expect open_table(ann, []) fails e and e.message.contains("the limit of 100")
   })
 }
 
-// What a stranger is told when they ask for the game, and when they try each way to change it.
-fn answers_to(stranger: TestClient, id: Str) -> List<Text> {
-  replies = [
-    stranger.post_call(Server.games.one(id)),
-    stranger.post_call(claiming(id, 1, 1, seen: 0, round: 0)),
-    stranger.post_call(claiming(id, 1, 1, seen: 1, round: 1)),
-    stranger.post_call(Server.playing.resign(id)),
-    stranger.post_call(Server.playing.drop_idle(id, 0)),
-    stranger.post_call(Server.hosting.rematch(id)),
-  ]
-
-  expect replies.all(reply => reply.status() == 404)
-  replies.map(reply => reply.body)
+// The stranger asks for the game, and tries each way to change it.
+fn expect_hidden_from_every_call(stranger: TestClient, host: TestClient, id: Str) {
+  expect_hidden(stranger, host, id, game => Server.games.one(game))
+  expect_hidden(stranger, host, id, game => claiming(game, 1, 1, seen: 0, round: 0))
+  expect_hidden(stranger, host, id, game => claiming(game, 1, 1, seen: 1, round: 1))
+  expect_hidden(stranger, host, id, game => Server.playing.resign(game))
+  expect_hidden(stranger, host, id, game => Server.playing.drop_idle(game, 0))
+  expect_hidden(stranger, host, id, game => Server.hosting.rematch(game))
 }
 
 test "a stranger is answered as if a private series weren't there, in every round" {
@@ -201,13 +188,13 @@ test "a stranger is answered as if a private series weren't there, in every roun
     (di, eve) = (joined("di"), joined("eve"))
     id = new_table(di, [:computer(:fermat)], format: :series)
     start_game(di, id)
-    if_missing = answers_to(eve, "missing")
     for _ in 0..2 {
-      expect answers_to(eve, id) == if_missing
+      expect_hidden_from_every_call(eve, di, id)
       play_a_round_alone(di, id)
     }
 
-    expect play_at(di, id).is_over() and answers_to(eve, id) == if_missing
+    expect play_at(di, id).is_over()
+    expect_hidden_from_every_call(eve, di, id)
   })
 }
 
