@@ -65,7 +65,7 @@ test "two members take the last seat at once, and the one who is too late can wa
   })
 }
 
-test "a host who turns it off as the last seat is taken is either in time, or is refused" {
+test "a host who chooses Off as the last seat is taken is either in time, or is refused" {
   play(() => {
     simulate(only: [], () => {
       (ann, bo) = (joined("ann"), joined("bo"))
@@ -84,7 +84,7 @@ test "a host who turns it off as the last seat is taken is either in time, or is
   })
 }
 
-test "it goes by the seats and the setting as they are now, and only the host changes that" {
+test "a table goes by its seats and its setting as they are now, and only the host changes the setting" {
   play(() => {
     (ann, bo, cy) = (joined("ann"), joined("bo"), joined("cy"))
     id = open_table(ann, [])
@@ -108,7 +108,7 @@ test "it goes by the seats and the setting as they are now, and only the host ch
   })
 }
 
-test "seating a computer starts it, its rematch is set to Off, and a host can start that by hand" {
+test "seating a computer starts a table, its rematch is set to Off, and a host can start that by hand" {
   play(() => {
     ann = joined("ann")
     id = new_table(ann)
@@ -150,7 +150,7 @@ test "a table that has enough players waits for an invitation, and starts once t
   })
 }
 
-test "the setting outlasts its host being disabled" {
+test "a table starts by itself even if its host has been disabled" {
   play(() => {
     ((ann, ann_id), bo) = (invited("ann"), joined("bo"))
     id = open_table(ann, [])

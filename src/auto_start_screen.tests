@@ -6,9 +6,9 @@ import ./account { joined }
 import ./helpers { names_at, open_table, play_at, shown }
 import ./hosting
 import ./main { play }
-import ./match_screen { comes_to_say }
 import ./people { invited }
 import ./playing
+import ./screen_helpers { comes_to_say }
 
 with scenarios, test_tabs
 

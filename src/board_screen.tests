@@ -3,29 +3,9 @@
 import test_tabs { BrowserTab, css, open_tab }
 import server/scenarios
 import ./main { play }
+import ./screen_helpers { cell, explanation, picture }
 
 with scenarios, test_tabs
-
-pub fn cell(re: Int, im: Int) -> Text { css("#point_{re}_{im}") }
-
-// Draws the upper right quarter from the classes that color it. A, B and so on are the seats, and
-// are capitals in a largest region. = is a tie, o is a free prime, and a dot is any other point.
-pub fn picture(tab: BrowserTab) -> List<Text> {
-  List.filled_by(5, row => List.filled_by(5, re => letter(tab, re, 4 - row)).join(""))
-}
-
-fn letter(tab: BrowserTab, re: Int, im: Int) -> Text {
-  classes = (tab.attribute(cell(re, im), "class") else "").words().list().map(word => Text(word))
-  for seat, name in ["a", "b", "c", "d"] {
-    if classes.has("seat-{seat}") {
-      return if classes.has("largest") { name.upper_ascii() } else { name }
-    }
-  }
-
-  if classes.has("tied") { "=" } else if classes.has("free") { "o" } else { "." }
-}
-
-pub fn explanation(tab: BrowserTab) -> List<Text> { tab.texts(css(".equation, .explanation p")) }
 
 test "a visitor sees each point in its owner's color" {
   play(() => {
@@ -66,7 +46,7 @@ test "a point that's won by a repeated factor is explained" {
   })
 }
 
-test "each other kind of point is explained" {
+test "a tie, a prime, 0, a unit and a power are each explained" {
   play(() => {
     tab = open_tab("/rules")
     tab.click("Look at 3 + i")

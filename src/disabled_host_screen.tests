@@ -2,12 +2,12 @@
 import test_tabs { css }
 import server/scenarios { becomes_true, wait }
 import ./account { joined, signed_in }
-import ./board_screen { cell }
 import ./helpers { later_table, names_at, new_table, start_game }
 import ./hosting
 import ./main { play }
 import ./people
 import ./people { invited }
+import ./screen_helpers { cell }
 
 with scenarios, test_tabs
 

@@ -3,9 +3,9 @@ import test_tabs { BoundingBox, BrowserTab, css }
 import server/scenarios
 import ../share/board { Board }
 import ./account { joined }
-import ./board_screen { cell }
 import ./helpers { started_game }
 import ./main { play }
+import ./screen_helpers { cell }
 
 with scenarios, test_tabs
 

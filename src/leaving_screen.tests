@@ -41,7 +41,7 @@ test "a second tap on 'Accept the seat' keeps the seat, and leaving has to be co
   })
 }
 
-test "the question goes if the game starts while it's being asked" {
+test "the question about leaving goes if the game starts while it's being asked" {
   play(() => {
     (ann, bo) = (joined("ann"), joined("bo"))
     id = open_table(ann, [copy bo])

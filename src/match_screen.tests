@@ -4,7 +4,6 @@ import server/scenarios { becomes_true, kill, start, wait }
 import ../share/board { Board }
 import ../share/computers { Computer }
 import ./account { UserName, joined, signed_in }
-import ./board_screen { cell, explanation, picture }
 import ./helpers {
   claim_count, claim_point, open_table, shown, small_board, start_game, started_game,
 }
@@ -13,21 +12,11 @@ import ./lobby
 import ./main { play }
 import ./people
 import ./playing
+import ./screen_helpers {
+  cell, claim_by_page, comes_to_say, explanation, marked_to_move, picture, scores,
+}
 
 with scenarios, test_tabs
-
-pub fn scores(tab: BrowserTab) -> List<Text> { tab.texts(css(".score")) }
-
-pub fn comes_to_say(tab: BrowserTab, headline: Str) -> Bool {
-  becomes_true(5s, () => tab.texts(css(".headline")) == [headline])
-}
-
-pub fn claim_by_page(tab: BrowserTab, prime: Str) {
-  expect comes_to_say(tab, "Your turn")
-  wait(1s)
-  tab.click("Choose {prime}")
-  tab.click("Claim {prime}")
-}
 
 test "two people play a whole game, and a third watches" {
   play(() => {
@@ -183,10 +172,6 @@ test "a player looks back at an earlier board, and can't claim from there" {
     // The preview is back too. Taking 3 would tie 3 + 3i, which is in Ann's region.
     expect tab.is_visible("Claim 3") and scores(tab) == ["5 → 4", "1"]
   })
-}
-
-pub fn marked_to_move(tab: BrowserTab) -> List<Text> {
-  tab.texts(css(".scores [aria-current=true] strong"))
 }
 
 test "an earlier board doesn't give the turn to someone who had resigned" {

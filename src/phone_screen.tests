@@ -9,10 +9,9 @@ import ./helpers {
 }
 import ./hosting
 import ./main { play }
-import ./match_screen { scores }
 import ./people { invited }
 import ./playing
-import ./series_screen { standings, totals }
+import ./screen_helpers { scores, standings, totals }
 
 with scenarios, test_tabs
 
@@ -109,7 +108,7 @@ test "the standings of four players with the longest names fit, with every numbe
   })
 }
 
-test "so do the standings of a whole series on the largest board" {
+test "the standings of a whole series on the largest board fit, with every number in view" {
   set_time_limit(2m)
   play(() => {
     players = ["W", "M", "G", "Q"].map(letter => joined(letter.repeat(30)))

@@ -64,7 +64,7 @@ test "a game ends with its last prime, and is the same after a restart" {
   })
 }
 
-test "a claim that arrives a round late isn't made" {
+test "a claim that's held up until its player's next turn isn't made" {
   play(() => {
     (ann, bo) = (joined("ann"), joined("bo"))
     id = started_game(ann, [bo])

@@ -59,7 +59,7 @@ test "a claim from a screen that shows an earlier round is refused, though it ha
   })
 }
 
-test "so is one from a screen that shows a round which then wasn't played" {
+test "a claim from a screen that shows a round which then wasn't played is refused" {
   play(() => {
     players = [joined("ann"), joined("bo"), joined("cy")]
     id = started_series(players)

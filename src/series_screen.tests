@@ -2,27 +2,16 @@
 import test_tabs { BrowserTab, css, open_tab }
 import server/scenarios { becomes_true, wait }
 import ./account { joined }
-import ./board_screen { cell, explanation }
 import ./helpers {
   in_order, last_two_swapped, play_at, started_game, started_series, take_turns, three_late,
 }
 import ./main { play }
-import ./match_screen { claim_by_page, comes_to_say, marked_to_move, scores }
 import ./playing
-
-with scenarios, test_tabs
-
-// Each row has a player, their score in each round, and their total.
-pub fn standings(tab: BrowserTab) -> List<Text> {
-  cells = tab.texts(css(".standings td"))
-  rows = cells.chunks(tab.count(css(".standings th")))
-
-  // Wherever a test reads the standings, the top of the page has to agree.
-  expect totals(tab) == rows.map(row => copy row[row.size - 1])
-  rows.map(row => row.join("|"))
+import ./screen_helpers {
+  cell, claim_by_page, comes_to_say, explanation, marked_to_move, scores, standings, totals,
 }
 
-pub fn totals(tab: BrowserTab) -> List<Text> { tab.texts(css(".scores .total")) }
+with scenarios, test_tabs
 
 fn crowned(tab: BrowserTab) -> List<Text> {
   expect tab.count(css(".scores .crown")) == 0
@@ -184,7 +173,7 @@ test "everyone sees how a round ended, until all have claimed in the next" {
   })
 }
 
-test "that's the last round that was played, and it doesn't wait for someone who has resigned" {
+test "a recap is of the last round that was played, and doesn't wait for someone who has resigned" {
   play(() => {
     players = [joined("ann"), joined("bo"), joined("cy")]
     id = started_series(players)
