@@ -12,26 +12,15 @@ pub type UserName = state.UserName
 
 pub fn name_of(db: State, user_id: Str) -> Text { db.names.get(user_id) else "" }
 
-pub fn is_name_free(db: State, name: Str, user_id: Str) -> Bool {
-  state.namesakes(db.names, name).all(((id, _)) => id == user_id) and not naming.is_reserved(name)
-}
-
 pub fn set_name(edit db: State, user_id: Str, name: UserName) {
   // Someone who is invited again keeps their name, even if an earlier release let another copy it.
   if db.names.get(user_id) == name { return }
 
-  legible_name = if naming.is_legible(name) { some(name) } else { none }
-  _ = error.check_field("name", legible_name, "Type the name again, without hidden characters.")
-  free_name = if is_name_free(db, name, user_id) { some(name) } else { none }
-  is_same =
-    db.names.count_by(it => it.as_read, naming.as_read(name)) > 0 or naming.is_reserved(name)
-  reason: Literal = if is_same {
-    "Someone already has that name."
-  } else {
-    "That's too like another member's name."
+  if naming.refusal(db.names, user_id, name) is some(refusal) {
+    fail error.with_field(error.new_with_cause(400, "{refusal.message}", :invalid), "name")
   }
 
-  db.names.put(user_id, error.check_field("name", free_name, reason))
+  db.names.put(user_id, name)
 }
 
 export query my_name(user: User, db: State) -> Text { name_of(db, user.id) }

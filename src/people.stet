@@ -11,6 +11,7 @@ import server/rules
 import ./account
 import ./account { UserName }
 import ./account_mail
+import ./naming
 import ./roles
 import ./roles { Role }
 import ./state { database, State }
@@ -31,7 +32,7 @@ pub fn add_first_admin() {
 
 fn admin_name(db: State, id: Str) -> UserName {
   var name = "Admin", number = 1
-  while not account.is_name_free(db, name, id) {
+  while naming.refusal(db.names, id, name) is not none {
     number += 1
     name = "Admin {number}"
   }

@@ -27,6 +27,7 @@ pub type State {
 
 pub type Names = store.Table<Text, UserName, store.InMemory, NameIndexes>
 
+// `as_read` puts a host's search in order, and `letters` is for `naming.namesakes`.
 pub data NameIndexes { as_read: store.Index<Text>, letters: store.Index<Text> }
 
 // A rule keeps new names apart. With `add_unique`, the server wouldn't start on any saved ones that
@@ -36,12 +37,6 @@ pub NameIndexes is store.Indexes<Text, UserName> {
     @as_read.add(naming.as_read(name))
     @letters.add(naming.letters(name))
   }
-}
-
-// The ids and names of the members who could be mistaken for someone of this name.
-pub fn namesakes(names: Names, name: Str) -> List<(Text, UserName)> {
-  same_letters = names.all_with_key(it => it.letters, naming.letters(name)).to_list()
-  same_letters.filter(((_, other)) => naming.read_alike(name, other))
 }
 
 pub type Games = store.Table<Text, Private<Game>, store.InMemory, GameIndexes>
@@ -124,7 +119,7 @@ pub State is saved_state.Stored {
     is_distinct = names.all_new_values(
       before.names,
       name => name,
-      name => naming.is_legible(name) and namesakes(names, name).size == 1,
+      name => naming.is_legible(name) and naming.namesakes(names, name).size == 1,
     )
     tx.guard_rule("a new name can be read, and doesn't read like another", is_distinct)
 
