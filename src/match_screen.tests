@@ -2,15 +2,12 @@
 import test_tabs { BrowserTab, css }
 import server/scenarios { becomes_true, kill, start, wait }
 import ../share/board { Board }
-import ../share/computers { Computer }
-import ./account { UserName, joined, signed_in }
+import ./account { joined }
 import ./helpers {
   claim_count, claim_point, open_table, shown, small_board, start_game, started_game,
 }
 import ./hosting
-import ./lobby
 import ./main { play }
-import ./people
 import ./playing
 import ./screen_helpers {
   cell, claim_by_page, comes_to_say, explanation, marked_to_move, picture, scores,
@@ -305,34 +302,5 @@ test "a host who isn't playing can bring an abandoned game to an end" {
     expect not tab.is_visible("Resign")
     tab.click("Go on without bo")
     expect comes_to_say(tab, "cy won by resignation")
-  })
-}
-
-test "no member can take a name that the page gives to someone else" {
-  play(() => {
-    (admin, ann) = (signed_in("admin"), joined("ann"))
-    admin.send(Server.people.invite("typo", "typo@example.com", :member))
-    table = open_table(ann, [])
-    ann.send(Server.hosting.leave(table))
-    :member(typo_id) =
-      ann.send(Server.lobby.find_members(table, "typo"))[0].player else panic("that's a member")
-    ann.send(Server.hosting.seat(table, :member(typo_id)))
-    admin.send(Server.people.withdraw(typo_id))
-    for computer in Computer.all { ann.send(Server.hosting.seat(table, :computer(computer))) }
-    var names = ann.open_tab("/games/{table}").texts(css(".seat strong"))
-
-    bo = joined("bo")
-    won = started_game(ann, [copy bo])
-    bo.send(Server.playing.resign(won))
-    names.push(ann.open_tab("/games/{won}").texts(css(".headline"))[0].cut_text(" won").0)
-
-    expect names.size == 5
-    for name in names {
-      for typed in [copy name, " {name.upper_ascii()}\u{200b}"] {
-        valid_name = UserName.of(typed) else panic("that's short enough")
-        inviting = Server.people.invite(valid_name, "new@example.com", :member)
-        expect admin.send(inviting) fails e and e.field == "name"
-      }
-    }
   })
 }

@@ -1,10 +1,14 @@
 // Names that pass for someone else's, from joining to a host's search.
-import test_tabs { css }
-import server/scenarios
-import ./account { UserName, joined, joined_as, signed_in }
-import ./helpers { new_table, shown }
+import test_tabs { css, open_tab }
+import server/scenarios { checkpoint }
+import ../share/computers { Computer }
+import ./account { UserName, joined, joined_as, mailed_code, signed_in }
+import ./helpers { new_table, open_table, shown, started_game }
+import ./hosting
+import ./lobby
 import ./main { play }
 import ./people
+import ./playing
 
 with scenarios, test_tabs
 
@@ -19,6 +23,66 @@ fn expect_all_refused(names: [Str]) {
     inviting = Server.people.invite(typed, "guest{i}@example.com", :member)
     expect admin.send(inviting) fails e and e.field == "name" and e.kind is :invalid
   }
+}
+
+test "someone whose name is taken is told so, and joins with another" {
+  play(() => {
+    (_, tab, since) = (joined("ann"), open_tab("/"), checkpoint())
+    tab.click("Create an account")
+    tab.type("Email", "other@example.com")
+    tab.type("Name", " ANN")
+    tab.type("Password", "a-password")
+    tab.click("Join")
+    tab.type("Code", mailed_code("other", since))
+    tab.click("Join")
+    expect tab.is_visible("Someone already has that name.")
+    tab.type("Name", "Ann B")
+    tab.click("Join")
+    expect signed_in("other").send(Server.account.my_name()) == "Ann B"
+  })
+}
+
+test "nobody joins as a second Ann Lee, by adding a space" {
+  play(() => {
+    signed_in("admin").send(Server.people.invite("Ann Lee", "ann@example.com", :member))
+    expect joined_as("Ann  Lee", "other") fails e and e.message == "Someone already has that name."
+  })
+}
+
+test "nobody is called You, since the players that they beat would read 'You won'" {
+  play(() => {
+    inviting = Server.people.invite("You", "you@example.com", :member)
+    expect signed_in("admin").send(inviting) fails e and e.field == "name"
+  })
+}
+
+test "no member can take a name that the page gives to someone else" {
+  play(() => {
+    (admin, ann) = (signed_in("admin"), joined("ann"))
+    admin.send(Server.people.invite("typo", "typo@example.com", :member))
+    table = open_table(ann, [])
+    ann.send(Server.hosting.leave(table))
+    :member(typo_id) =
+      ann.send(Server.lobby.find_members(table, "typo"))[0].player else panic("that's a member")
+    ann.send(Server.hosting.seat(table, :member(typo_id)))
+    admin.send(Server.people.withdraw(typo_id))
+    for computer in Computer.all { ann.send(Server.hosting.seat(table, :computer(computer))) }
+    var names = ann.open_tab("/games/{table}").texts(css(".seat strong"))
+
+    bo = joined("bo")
+    won = started_game(ann, [copy bo])
+    bo.send(Server.playing.resign(won))
+    names.push(ann.open_tab("/games/{won}").texts(css(".headline"))[0].cut_text(" won").0)
+
+    expect names.size == 5
+    for name in names {
+      for typed in [copy name, " {name.upper_ascii()}\u{200b}"] {
+        valid_name = UserName.of(typed) else panic("that's short enough")
+        inviting = Server.people.invite(valid_name, "new@example.com", :member)
+        expect admin.send(inviting) fails e and e.field == "name"
+      }
+    }
+  })
 }
 
 test "nobody copies a name with a blank or an unusual space, so Enter seats the real Ann Lee" {

@@ -1,5 +1,90 @@
-// Whole kinds of disguise. What they look like is worked out here, and not by naming.stet.
-import ./account { may_be_called }
+// Which names are refused. What a disguise looks like is worked out here, and not by naming.stet.
+import ./account { name_of, set_name }
+import ./state { State }
+
+// Whether someone new may have this name, when another member has `taken`. That may be from an
+// earlier release, so it needn't be one that's allowed today.
+fn may_be_called(name: Str, taken: Str) -> Bool {
+  var db = State {}
+  db.names.put("first", UserName.of(taken) else panic("that's short enough"))
+  set_name(edit db, "second", UserName.of(name) else return false) catch _ { return false }
+  true
+}
+
+test "someone who is invited again keeps their name, though an earlier release saved a copy of it" {
+  var db = State {}
+  db.names.put("ann", "Ann Lee")
+  db.names.put("stranger", "Ann L\u{200a}ee")
+  set_name(edit db, "ann", "Ann Lee")
+  expect name_of(db, "ann") == "Ann Lee"
+}
+
+test "someone whose name could only be mistaken for another's isn't told that it's the same" {
+  var db = State {}
+  set_name(edit db, "first", "\u{5e9}\u{5e8}\u{5d4} 21")
+  expect set_name(edit db, "second", "21 \u{5e9}\u{5e8}\u{5d4}") fails e
+    and "{e}".contains("That's too like another member's name.")
+}
+
+const spaces: [Str] = [" ", "  ", "\t", "\n", "\u{a0}", "\u{2009}", "\u{3000}"]
+
+const unseen: [Str] = [
+  "\u{1}",
+  "\u{ad}",
+  "\u{200b}",
+  "\u{200d}",
+  "\u{200e}",
+  "\u{3164}",
+  "\u{fe0f}",
+]
+
+// Ways to type a name differently, so that it still reads the same.
+type Disguise = capitals | loose_accents | other_space(u8) | hidden_mark(which: u8, at: u8) | padded
+
+fn disguised(name: Str, disguise: Disguise) -> Text {
+  match disguise {
+    :capitals => unicode.upper(name)
+    :loose_accents => unicode.nfd(name)
+    :other_space(which) => {
+      (start, rest) = name.cut(' ')
+      "{start}{spaces[Int(which) % spaces.size]}{rest else ""}"
+    }
+    :hidden_mark(which, at) => {
+      start = name.first_bytes(Int(at) % (name.size + 1))
+      "{start}{unseen[Int(which) % unseen.size]}{name[start.size..]}"
+    }
+    :padded => " {name} "
+  }
+}
+
+test "no disguise of a member's name is accepted" (disguises: List<Disguise>) {
+  var name = "Zoë de Wit"
+  for disguise in disguises {
+    name = disguised(name, disguise)
+    expect not may_be_called(name, taken: "Zoë de Wit")
+  }
+}
+
+test "a name is refused if it can't be seen, or would be drawn in another order" {
+  for mark in unseen { expect not may_be_called("{mark} {mark}", taken: "Ann Lee") }
+  for name in ["\u{202e}eeL nnA", "\u{202b}Lee\u{200f} Ann", "\u{2067}Lee\u{200f} Ann\u{2069}"] {
+    expect not may_be_called(name, taken: "Ann Lee")
+  }
+}
+
+test "a name that reads differently is accepted, in any script" {
+  for name in [
+    "Zoe de Wit",
+    "Zoë deWit",
+    "Zoë de Wit 2",
+    "李安",
+    "山田\u{3000}太郎",
+    "علی\u{200c}رضا",
+    "👩\u{200d}🔬",
+  ] {
+    expect may_be_called(name, taken: "Zoë de Wit")
+  }
+}
 
 // All that Unicode calls a space, a control, a format or ignorable. Then those that it takes for
 // signs, though they have no ink: Chromium draws the first two so, and some fonts the rest.
