@@ -45,8 +45,8 @@ pub fn a_fair_claim_is_saved(
     is_fair
       and before?.play is some(was)
       and was.turn() is some(seat)
-      and saved_game(db, id)?.play is some(now)
-      and now.claims_in(was.round()) == was.claims + [Claim { seat, prime: point.upright() }],
+      and saved_game(db, id)?.play is some(saved)
+      and saved.claims_in(was.round()) == was.claims + [Claim { seat, prime: point.upright() }],
   )
 }
 

@@ -87,8 +87,8 @@ pub fn Change.keeps_its_seats(self) -> Bool {
   after = @after else return false
   after.players == before.players
     and after.is_open == before.is_open
-    and after.play is some(now)
-    and now.primes == was.primes
+    and after.play is some(play)
+    and play.primes == was.primes
 }
 
 // From then on, `keeps_its_seats` holds the primes fixed, and `keeps_its_host` the board.
@@ -129,22 +129,22 @@ pub fn Change.leaves_other_rounds(self) -> Bool {
 // A round is left behind only if its primes have run out, or it isn't to be played. And a game
 // that isn't over never waits between rounds.
 pub fn Change.begins_rounds_on_time(self) -> Bool {
-  now = @after?.play else return true
-  if now.round() == round_of(@before) { return now.turn() is not none or now.is_over() }
-  if now.format is :single or now.turn() != now.round() { return false }
-  List.filled_by(now.round(), round => round).all(round => {
-    claims = now.earlier[round]
+  play = @after?.play else return true
+  if play.round() == round_of(@before) { return play.turn() is not none or play.is_over() }
+  if play.format is :single or play.turn() != play.round() { return false }
+  List.filled_by(play.round(), round => round).all(round => {
+    claims = play.earlier[round]
     round < round_of(@before)
-      or claims.size >= now.primes.size
-      or (claims.is_empty() and now.resigned.any(seat => seat == round))
+      or claims.size >= play.primes.size
+      or (claims.is_empty() and play.resigned.any(seat => seat == round))
   })
 }
 
 // A proof starts from any saved game at all, so this says that a series starts out fair and stays
 // so.
 pub fn Change.opens_rounds_fairly(self) -> Bool {
-  now = @after?.play else return true
-  has_fair_openings(now) or (@before?.play is some(was) and not has_fair_openings(was))
+  play = @after?.play else return true
+  has_fair_openings(play) or (@before?.play is some(was) and not has_fair_openings(was))
 }
 
 // Each round of a series is opened by its own seat, and only passed over if that player resigned.

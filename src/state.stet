@@ -2,7 +2,7 @@
 // synced to a log on disk before the reply is sent.
 import server/members
 import server/private_rows { Private }
-import server/saved_state
+import server/saved_state { Tx }
 import server/store
 import ./game { Game }
 import ./naming
@@ -105,120 +105,89 @@ pub State is saved_state.Stored {
 
   // This runs after every change, whichever mutation, job or sign-up made it. If a rule is broken,
   // nothing is saved. To add a rule, copy one of these, and test it in state.tests.
-  fn rules(before: State, after: State, edit tx: saved_state.Tx) {
+  fn rules(before: State, after: State, edit tx: Tx) {
     // A new table won't compile until it's listed here. Give it a rule, or write `name: _`.
     State { names, games, disabled } = after
 
+    // Names
     only_own_name = names.all_changes(before.names, (member_id, _, _) => member_id == tx.user_id)
-    kept_names = tx.keeps_rule(
+    kept_own_names = tx.keeps_rule(
       "only staff can set someone else's name",
       only_own_name or tx.role >= Role.staff.rank(),
     )
-    proved require kept_names
+    proved require kept_own_names
 
-    is_distinct = names.all_new_values(
+    new_names_differ = names.all_new_values(
       before.names,
       name => name,
       name => naming.is_legible(name) and naming.namesakes(names, name).size == 1,
     )
-    tx.guard_rule("a new name can be read, and doesn't read like another", is_distinct)
+    tx.guard_rule("a new name can be read, and doesn't read like another", new_names_differ)
 
-    is_true_copy = disabled.all_changes(before.disabled, (member_id, _, row) => {
+    // Being disabled
+    matches_accounts = disabled.all_changes(before.disabled, (member_id, _, row) => {
       (row is not none) == (tx.members.get(member_id)?.disabled == true)
     })
 
-    tx.guard_rule("a member is listed as disabled just as their account is", is_true_copy)
+    tx.guard_rule("a member is listed as disabled just as their account is", matches_accounts)
 
-    is_apart = disabled.all_changes(before.disabled, (_, _, _) => false)
+    not_both_changed = disabled.all_changes(before.disabled, (_, _, _) => false)
       or games.all_changes(before.games, (_, _, _) => false)
-    kept_apart = tx.keeps_rule("disabling or enabling a member changes no game", is_apart)
-    proved require kept_apart
+    kept_games = tx.keeps_rule("disabling or enabling a member changes no game", not_both_changed)
+    proved require kept_games
 
-    same_host = all_games(before.games, games, tx, change => change.keeps_its_host())
-    kept_host = tx.keeps_rule("whoever sets up a game hosts it, and its board is fixed", same_host)
-    proved require kept_host
-
-    same_origin = all_games(before.games, games, tx, change => change.keeps_its_title_and_origin())
-    kept_origin = tx.keeps_rule("a game keeps its title, and what it's a rematch of", same_origin)
-    proved require kept_origin
-
-    same_format = all_games(before.games, games, tx, change => change.keeps_its_format())
-    kept_format = tx.keeps_rule("a series stays a series, and a single game single", same_format)
-    proved require kept_format
-
-    // This only looks at new games, so it can't stop one that's already set up.
-    is_paced = games.all_changes(before.games, (_, old_row, _) => {
-      old_row is not none or before.ended_in_last_day(tx.user_id, tx.now) < 100
-    })
-
-    kept_pace = tx.keeps_rule("no new game for a host of 100 that ended within a day", is_paced)
-    proved require kept_pace
-
-    by_host = all_games(before.games, games, tx, change => change.is_seated_by_host())
-    kept_seating = tx.keeps_rule("only the host seats others, starts a game or deletes it", by_host)
-    proved require kept_seating
-
-    is_chosen = all_games(before.games, games, tx, change => change.leaves_auto_start_to_host())
-    kept_choice = tx.keeps_rule("only its host sets a table to start by itself", is_chosen)
-    proved require kept_choice
-
-    is_prompt = all_games(before.games, games, tx, change => change.starts_when_it_fills())
-    kept_prompt = tx.keeps_rule("a table that's set to start by itself does so at once", is_prompt)
-    proved require kept_prompt
-
-    is_own = all_games(before.games, games, tx, change => change.accepts_only_for_oneself())
-    kept_own = tx.keeps_rule("a member accepts their own seat, until they lose it", is_own)
-    proved require kept_own
-
-    agreed = all_games(before.games, games, tx, change => change.starts_once_all_accept())
-    kept_agreed = tx.keeps_rule("a game starts only once all have accepted their seats", agreed)
-    proved require kept_agreed
-
-    same_seats = all_games(before.games, games, tx, change => change.keeps_its_seats())
-    kept_seats = tx.keeps_rule("a game that has started keeps its seats", same_seats)
-    proved require kept_seats
-
-    is_dealt = all_games(before.games, games, tx, change => change.deals_its_boards_primes())
-    kept_primes = tx.keeps_rule("a game starts with its own board's primes", is_dealt)
-    proved require kept_primes
-
-    in_turn = all_games(before.games, games, tx, change => change.claims_in_turn())
-    kept_turns = tx.keeps_rule("players claim only on their own turn, and for good", in_turn)
-    proved require kept_turns
-
-    once = all_games(before.games, games, tx, change => change.claims_a_free_prime())
-    kept_once = tx.keeps_rule("a prime and its rotations are claimed once", once)
-    proved require kept_once
-
-    same_rounds = all_games(before.games, games, tx, change => change.leaves_other_rounds())
-    kept_rounds = tx.keeps_rule("only the round that's being played changes", same_rounds)
-    proved require kept_rounds
-
-    on_time = all_games(before.games, games, tx, change => change.begins_rounds_on_time())
-    kept_going = tx.keeps_rule("a round begins just when the one before it ends", on_time)
-    proved require kept_going
-
-    by_seat = all_games(before.games, games, tx, change => change.opens_rounds_fairly())
-    kept_openers = tx.keeps_rule("each seat opens its own round of a series", by_seat)
-    proved require kept_openers
-
-    willing = all_games(before.games, games, tx, change => change.resigns_fairly())
-    kept_willing = tx.keeps_rule("only someone who is idle is made to resign", willing)
-    proved require kept_willing
-
-    is_timed = all_games(before.games, games, tx, change => change.times_each_turn())
-    kept_time = tx.keeps_rule("a turn is timed from the moment that it begins", is_timed)
-    proved require kept_time
-
-    is_final = all_games(before.games, games, tx, change => change.leaves_a_finished_game())
-    kept_final = tx.keeps_rule("a finished game never changes", is_final)
-    proved require kept_final
+    rules_for_games(before, after, edit tx)
   }
 }
 
-// Whether every game that has changed follows the rule.
-fn all_games(before: Games, after: Games, tx: saved_state.Tx, rule: fn(Change) -> Bool) -> Bool {
-  after.all_changes(before, (_, old_row, new_row) => {
+fn rules_for_games(before: State, after: State, edit tx: Tx) {
+  games = GameChanges { before: before.games, after: after.games }
+
+  // The daily limit only looks at new games, so it can't stop one that's already set up.
+  under_limit = after.games.all_changes(before.games, (_, old_row, _) => {
+    old_row is not none or before.ended_in_last_day(tx.user_id, tx.now) < 100
+  })
+
+  kept_limit = tx.keeps_rule("no new game for a host of 100 that ended within a day", under_limit)
+  proved require kept_limit
+
+  // Setting up
+  games.keep(edit tx, "a game keeps its first host, and its board", Change.keeps_its_host)
+  games.keep(edit tx, "a game keeps its title and its origin", Change.keeps_its_title_and_origin)
+  games.keep(edit tx, "a series stays a series, and a single game single", Change.keeps_its_format)
+
+  // Seating and starting
+  games.keep(edit tx, "only the host seats others, starts or deletes it", Change.is_seated_by_host)
+  games.keep(edit tx, "only its host has a table start itself", Change.leaves_auto_start_to_host)
+  games.keep(edit tx, "a table that starts by itself does so at once", Change.starts_when_it_fills)
+  games.keep(edit tx, "an acceptance is one's own, and lasts", Change.accepts_only_for_oneself)
+  games.keep(edit tx, "a game starts only once all have accepted", Change.starts_once_all_accept)
+  games.keep(edit tx, "a game that has started keeps its seats", Change.keeps_its_seats)
+
+  // Claiming
+  games.keep(edit tx, "a game starts with its own board's primes", Change.deals_its_boards_primes)
+  games.keep(edit tx, "players claim only on their own turn, and for good", Change.claims_in_turn)
+  games.keep(edit tx, "a prime and its rotations are claimed once", Change.claims_a_free_prime)
+
+  // The rounds of a series
+  games.keep(edit tx, "only the round that's being played changes", Change.leaves_other_rounds)
+  games.keep(edit tx, "a round begins just when the last one ends", Change.begins_rounds_on_time)
+  games.keep(edit tx, "each seat opens its own round of a series", Change.opens_rounds_fairly)
+
+  // Resigning and finishing
+  games.keep(edit tx, "only someone who is idle is made to resign", Change.resigns_fairly)
+  games.keep(edit tx, "a turn is timed from the moment that it begins", Change.times_each_turn)
+  games.keep(edit tx, "a finished game never changes", Change.leaves_a_finished_game)
+}
+
+// All the games, before a change and after it.
+type GameChanges { before: read Games, after: read Games }
+
+// Every game that has changed has to follow this rule from rules.stet. That's checked at each
+// change, and proved of every mutation and job. Its caller needs a `proved require` of its own, or
+// the prover asks for this one of any games at all.
+fn GameChanges.keep(self, edit tx: Tx, name: Literal, rule: fn(Change) -> Bool) {
+  all_follow_it = @after.all_changes(@before, (_, old_row, new_row) => {
     rule(Change {
       before: opened(old_row),
       after: opened(new_row),
@@ -226,6 +195,9 @@ fn all_games(before: Games, after: Games, tx: saved_state.Tx, rule: fn(Change) -
       now: tx.now,
     })
   })
+
+  is_kept = tx.keeps_rule(name, all_follow_it)
+  proved require is_kept
 }
 
 fn opened(row: Private<Game>?) -> Game? {
