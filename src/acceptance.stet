@@ -2,14 +2,13 @@
 // request is accepted, and that what's saved is what was asked for. Nothing calls them. As claims
 // of the mutations themselves, they'd keep the rules' proofs from looking inside those.
 import calls { Seen }
-import server/backend { Staff, Tx, User }
+import server/backend { Tx, User }
 import ../share/gaussian { Gaussian, are_rotations }
 import ../share/ownership { Seat }
 import ../share/play { Claim, PlayerCount }
 import ./access { saved_game }
 import ./game { Game, Player }
 import ./hosting
-import ./people
 import ./playing
 import ./privacy { Request }
 import ./state { State }
@@ -213,18 +212,4 @@ spec fn is_still_in(user: User, game: Game) -> Bool {
   game.play is some(play) and any seat in 0..game.players.size {
     game.players[seat] == :member(user.id) and play.is_in(seat)
   }
-}
-
-// The rule in state.stet only sees a change to the list of disabled members. This holds without
-// one.
-pub fn disabling_leaves_every_game(
-  staff: Staff,
-  edit db: State,
-  edit tx: Tx,
-  id: Text,
-  is_disabled: Bool,
-) {
-  claim identical(db.games, old db.games)
-
-  people.set_disabled(staff, edit db, edit tx, id, is_disabled)
 }

@@ -52,22 +52,22 @@ export query open_games(user: User, db: State, before: Text?) -> GamePage {
 }
 
 // The members whom the host could seat at this table, and whose names have `text` in them.
+// It goes through every name, so it reads the store for itself. The page then asks again every two
+// seconds, where a query that took `db` would be run after each change to any game.
 export query find_members(user: User, request: Request, id: Text, text: Text) -> List<NamedPlayer> {
-  matches = database.read(request, db => {
+  database.read(request, db => {
     game = access.hosted_table(db, user, id)
     search = Search.of(text) else return []
-    named_like(db, search).filter(((member_id, _)) => game.seat_of(member_id) is none)
-  })
-
-  var found = List<NamedPlayer>()
-  for (member_id, name) in matches {
-    if found.size == max_suggestions { break }
-    if database.members().get(member_id)?.disabled == false {
-      found.push(NamedPlayer { player: :member(member_id), name })
+    var found = List<NamedPlayer>()
+    for (member_id, name) in named_like(db, search) {
+      if found.size == max_suggestions { break }
+      if game.seat_of(member_id) is none and not db.disabled.has(member_id) {
+        found.push(NamedPlayer { player: :member(member_id), name })
+      }
     }
-  }
 
-  found
+    found
+  })
 }
 
 // Ids and names, in the order of the names. But whoever has just that name is first, since Enter

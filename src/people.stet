@@ -40,8 +40,9 @@ fn admin_name(db: State, id: Str) -> UserName {
   UserName.of(name) else panic("that's short enough")
 }
 
-// An earlier release may have disabled members, and kept no list of them.
-pub fn list_the_disabled() {
+// Brings `db.disabled` into line with the accounts, since an earlier release may have disabled
+// members and kept no such table.
+pub fn copy_all_disabled() {
   database.change(rules.no_caller(), (db, tx) => {
     for member in tx.members.list().items { copy_disabled(edit db, tx, member.id) }
   })
@@ -125,4 +126,19 @@ export mutation set_disabled(
   }
 
   copy_disabled(edit db, tx, id)
+}
+
+// A proof, which nothing calls. The rule in state.stet only sees a change to `db.disabled`, and
+// this holds without one. As a claim of `set_disabled`, it would keep the rules' proofs from
+// looking inside that.
+pub fn disabling_leaves_every_game(
+  staff: Staff,
+  edit db: State,
+  edit tx: Tx,
+  id: Text,
+  is_disabled: Bool,
+) {
+  claim identical(db.games, old db.games)
+
+  set_disabled(staff, edit db, edit tx, id, is_disabled)
 }

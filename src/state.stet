@@ -20,8 +20,8 @@ pub type State {
   // By id. A row's owner is its host, and access.stet says who else may look inside it.
   pub games: Games = store.Table(),
 
-  // The ids of the disabled members, copied from their accounts. A query that asked the accounts
-  // would be polled by the page, and not follow each change at once.
+  // The ids of the disabled members, which people.stet copies from their accounts. lobby.stet only
+  // asks this, since a list that asked the accounts would be polled, and not follow each change.
   pub disabled: store.Table<Text, ()> = store.Table(),
 }
 
