@@ -157,8 +157,8 @@ export mutation leave(user: User, edit db: State, edit tx: Tx, id: Text) {
   save_table(edit db, id, game, tx.now)
 }
 
-// Every change to a table ends here, so the one that makes it ready also starts it. It waits for
-// invitations to be answered, just as a start by hand does.
+// Every change to a table's seats or settings ends here, so the one that makes it ready also starts
+// it. It waits for invitations to be answered, just as a start by hand does.
 fn save_table(edit db: State, id: Str, take game: Game, now: Moment) {
   if game.auto_start is some(count) and game.players.size >= count and game.invited().is_empty() {
     game.advance(Play(game.board, PlayerCount(game.players.size), game.format), now)

@@ -13,7 +13,7 @@ import ../share/territory { Survey, Territory }
 const candidate_count = 5
 const playout_count = 12
 
-// Returns none if the game is over.
+// Returns none if it's nobody's turn, since the game or just its round has ended.
 pub fn choose(computer: Computer, board: Board, play: Play, seed: Int) -> Gaussian? {
   seat = try play.turn()
   var rng = random.new(seed)
