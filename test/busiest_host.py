@@ -4,7 +4,7 @@ import concurrent.futures
 import json
 import urllib.error
 
-from built_server import EMAIL, PASSWORD, call, start_server, wait_until_serving
+from built_server import Server, call, sign_in_as_admin
 
 AT_ONCE = 8
 
@@ -19,16 +19,11 @@ def is_played(_):
     return True
 
 
-server = start_server()
-try:
-    wait_until_serving()
-    call("account/sign_in", email=EMAIL, password=PASSWORD)
+with Server():
+    sign_in_as_admin()
     with concurrent.futures.ThreadPoolExecutor(AT_ONCE) as pool:
         played = sum(pool.map(is_played, range(1000)))
 
     # Those that had started when the hundredth ended can still be finished.
     assert 100 <= played < 100 + AT_ONCE, played
     assert call("lobby/unfinished") == []
-finally:
-    server.kill()
-    server.wait()

@@ -2,12 +2,10 @@
 """Searches 2,000 members for the longest text that a request can hold, on the built server."""
 import time
 
-from built_server import EMAIL, PASSWORD, call, start_server, wait_until_serving
+from built_server import Server, call, sign_in_as_admin
 
-server = start_server()
-try:
-    wait_until_serving()
-    call("account/sign_in", email=EMAIL, password=PASSWORD)
+with Server():
+    sign_in_as_admin()
     for number in range(2000):
         call("people/invite", name=f"Member {number}", email=f"m{number}@example.com", role="member")
     table = call("hosting/create", title="Crowd", board={"shape": "square", "reach": 4}, format="single")
@@ -20,6 +18,3 @@ try:
         seconds = time.monotonic() - began
         assert [member["name"] for member in found] == names
         assert seconds < 3, f"a search for {len(text)} characters took {seconds:.1f} s"
-finally:
-    server.kill()
-    server.wait()

@@ -4,10 +4,7 @@
 That release wrote before_auto_start/. In it, ann is alone at her open table, and bo, cy and di are
 members.
 """
-import pathlib
-import shutil
-
-from built_server import call, sign_in, start_server, wait_until_serving
+from built_server import Server, call, sign_in, start_game
 
 GUESTS = ["bo", "cy", "di"]
 
@@ -23,10 +20,7 @@ def seat_guests(id):
     return game
 
 
-shutil.copytree(pathlib.Path(__file__).parent / "before_auto_start", "data")
-server = start_server()
-try:
-    wait_until_serving()
+with Server(saved="before_auto_start") as server:
     sign_in("ann")
     [saved] = call("lobby/unfinished")
     assert saved["is_open"] and "auto_start" not in saved  # A reply leaves out what's none.
@@ -34,19 +28,13 @@ try:
     assert "play" not in table and "auto_start" not in table
 
     sign_in("ann")
-    call("hosting/start", id=table["id"], seen=[seated["player"] for seated in table["players"]])
+    start_game(table["id"])
     assert call("games/one", id=table["id"])["play"]["player_count"] == 4
 
     # Beside it, the largest series starts by itself, with a crash after it's set to.
     largest = call("hosting/create", title="Largest", board={"shape": "square", "reach": 9}, format="series")
     call("hosting/set_open", id=largest, is_open=True)
     call("hosting/set_auto_start", id=largest, count=4)
-    server.kill()
-    server.wait()
-    server = start_server()
-    wait_until_serving()
+    server.crash_and_restart()
     game = seat_guests(largest)
     assert game["auto_start"] == 4 and game["play"]["player_count"] == 4
-finally:
-    server.kill()
-    server.wait()

@@ -4,10 +4,7 @@
 That release wrote before_name_checks/. In it, Ann Lee (ann) has made the first claim of a game with
 a namesake (copy). Bo and Cy have an open table each. Bo invited Ann to another, and was disabled.
 """
-import pathlib
-import shutil
-
-from built_server import call, claims_in, sign_in, start_server, wait_until_serving
+from built_server import Server, call, claims_in, finished_ids, sign_in
 
 
 def first_screen(name):
@@ -16,10 +13,7 @@ def first_screen(name):
     return [[game["title"] for game in games] for games in lists]
 
 
-shutil.copytree(pathlib.Path(__file__).parent / "before_name_checks", "data")
-server = start_server()
-try:
-    wait_until_serving()
+with Server(saved="before_name_checks"):
     for name in ["ann", "copy"]:
         assert first_screen(name) == [["Namesakes"], ["Cy's table"]]
     [game] = call("lobby/unfinished")
@@ -28,7 +22,7 @@ try:
     for turn, prime in list(enumerate(game["play"]["primes"]))[1:]:
         sign_in(["ann", "copy"][turn % 2])
         call("playing/make_claim", id=game["id"], point=prime, seen_claims=turn)
-    assert [finished["id"] for finished in call("lobby/finished")["games"]] == [game["id"]]
+    assert finished_ids() == [game["id"]]
     assert len(claims_in(game)) == 8
 
     sign_in("cy")
@@ -40,6 +34,3 @@ try:
     [bo] = [person for person in call("people/list") if person["is_disabled"]]
     call("people/set_disabled", id=bo["id"], is_disabled=False)
     assert first_screen("ann") == [["Bo's invitation"], ["Bo's table", "Cy's table"]]
-finally:
-    server.kill()
-    server.wait()

@@ -4,18 +4,12 @@
 That release wrote before_series/. In it, ann hosts a table with bo, a game with bo in which three
 primes are claimed, and a finished game with bo and cy, whose win she shares with bo.
 """
-import pathlib
-import shutil
-
-from built_server import call, claims_in, sign_in, start_server, wait_until_serving
+from built_server import Server, call, claims_in, sign_in, start_game
 
 # The page works out the winners. src/match_screen.tests reads them back for just these claims.
 SHARED_WIN = [(0, 2, 1), (1, 1, 2), (2, 3, 0), (0, 3, 2), (1, 2, 3), (2, 4, 1), (0, 1, 4)]
 
-shutil.copytree(pathlib.Path(__file__).parent / "before_series", "data")
-server = start_server()
-try:
-    wait_until_serving()
+with Server(saved="before_series"):
     sign_in("ann")
     game, table = call("lobby/unfinished")
     [finished] = call("lobby/finished", before=None)["games"]
@@ -35,8 +29,5 @@ try:
     assert call("games/one", id=rematch)["format"] == "single"
 
     sign_in("ann")
-    call("hosting/start", id=table["id"], seen=[seated["player"] for seated in table["players"]])
+    start_game(table["id"])
     assert call("games/one", id=table["id"])["play"]["format"] == "single"
-finally:
-    server.kill()
-    server.wait()

@@ -5,11 +5,9 @@ That release wrote before_invitations/. In it, ann has seated bo and Gauss at a 
 game with bo in which three primes are claimed.
 """
 import json
-import pathlib
-import shutil
 import urllib.error
 
-from built_server import call, claims_in, sign_in, start_server, wait_until_serving
+from built_server import Server, call, claims_in, sign_in
 
 
 def refusal(export, **arguments):
@@ -19,10 +17,7 @@ def refusal(export, **arguments):
         return json.load(error)["message"]
 
 
-shutil.copytree(pathlib.Path(__file__).parent / "before_invitations", "data")
-server = start_server()
-try:
-    wait_until_serving()
+with Server(saved="before_invitations"):
     sign_in("ann")
     game, table = call("lobby/unfinished")
     players = [seated["player"] for seated in table["players"]]
@@ -42,6 +37,3 @@ try:
 
     sign_in("ann")
     call("hosting/start", **starting)
-finally:
-    server.kill()
-    server.wait()
