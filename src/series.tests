@@ -19,8 +19,8 @@ test "a round's last claim begins the next, and the series isn't over" {
     players = [joined("ann"), joined("bo")]
     (ann, id) = (copy players[0], started_series(players))
     take_turns(players, id, in_order)
-    now = play_at(ann, id)
-    expect now.round() == 1 and now.turn() == 1 and now.free_primes().size == 8
+    after = play_at(ann, id)
+    expect after.round() == 1 and after.turn() == 1 and after.free_primes().size == 8
     expect claim_point(ann, id, 1, 1) fails e and e.message == "It isn't your turn."
     expect ann.send(Server.hosting.rematch(id)) fails e and e.message == "That game isn't over yet."
   })
@@ -102,9 +102,9 @@ test "a round's last claim races with the next opener's resignation, and the thi
       tries = [(3, copy last), (3, last), (1, Server.playing.resign(id))]
       replies = tasks.map_index(tries.size, i => players[tries[i].0].post_call(tries[i].1))
       expect replies.count(reply => reply.status() == 200) == 2
-      now = play_at(players[0], id)
-      expect now.earlier.map(claims => claims.size) == [8, 0]
-      expect now.claims.is_empty() and now.turn() == 2
+      after = play_at(players[0], id)
+      expect after.earlier.map(claims => claims.size) == [8, 0]
+      expect after.claims.is_empty() and after.turn() == 2
     })
   })
 }
@@ -117,8 +117,8 @@ test "a round's last claim is saved with the next round's start, even if the ser
     same_call = players[1].with_header("idempotency-key", "last-claim")
     _ = simulate(() => same_call.post_call(claiming(id, 1, 4, seen: 7)))
     same_call.send(claiming(id, 1, 4, seen: 7))
-    now = play_at(players[0], id)
-    expect now.earlier.map(claims => claims.size) == [8] and now.claims.is_empty()
+    after = play_at(players[0], id)
+    expect after.earlier.map(claims => claims.size) == [8] and after.claims.is_empty()
   })
 }
 

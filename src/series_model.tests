@@ -90,10 +90,10 @@ test "the server agrees with a plain model of a series" (count: PlayerCount, ste
         }
       }
 
-      now = play_at(players[0], id)
-      expect (now.round(), now.turn()) == (model.round, model.turn)
-      expect now.is_over() == (model.turn is none)
-      expect List.filled_by(count, round => now.claims_in(round)) == model.rounds
+      after = play_at(players[0], id)
+      expect (after.round(), after.turn()) == (model.round, model.turn)
+      expect after.is_over() == (model.turn is none)
+      expect List.filled_by(count, round => after.claims_in(round)) == model.rounds
       is_same_turn = model.turn == before.turn and model.rounds == before.rounds
       expect (shown(players[0], id).turn_began == began) == is_same_turn
       if step is not :finish_round(_) or model.round != before.round { at += 1 }
