@@ -1,8 +1,8 @@
 // Playing through the page. The boards and scores were worked out by hand.
-import test_tabs { BrowserTab, css }
+import test_tabs { css, open_tab }
 import server/scenarios { becomes_true, kill, start, wait }
 import ../share/board { Board }
-import ./account { joined }
+import ./account { join_by_form, joined }
 import ./helpers {
   claim_count, claim_point, open_table, shown, small_board, start_game, started_game,
 }
@@ -251,6 +251,17 @@ test "after three days, a player is offered to go on without the one who is idle
 
     tab.click("Go on without ann")
     expect comes_to_say(tab, "Your turn") and tab.is_visible("Resigned with 0 primes")
+  })
+}
+
+test "a newcomer joins and makes a first claim against a computer, as README.md shows" {
+  play(() => {
+    tab = open_tab("/")
+    join_by_form(tab, "Ann")
+    tab.click("Play Fermat")
+    expect tab.is_visible("11 primes left")
+    claim_by_page(tab, "2 + i")
+    expect becomes_true(2s, () => tab.is_visible("9 primes left")) and tab.is_visible("Your turn")
   })
 }
 
